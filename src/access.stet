@@ -1,0 +1,56 @@
+// Who is calling, and which rows they may reach. A statement can only take a table from one of the
+// functions here, and each of those asks for a caller who may use it.
+
+import error
+import json { Json }
+import keys
+import sql { Row }
+import server/auth
+import server/http { SignedIn }
+import server/row_ids
+import server/tables
+import server/verbs { NoDatabase }
+
+// ## Callers
+
+// The library knows a role by its number. Marketers and those after them are staff.
+pub type Role = customer | marketer | billing | admin
+
+// The roles that the admin can give to a member of staff.
+pub type Job = marketer | billing
+pub Job is Json
+pub Job is Row
+
+pub fn sign_in(request: http.SignInRequest, admin_token: keys.Key) -> auth.SignIn<Text> {
+  proof = auth.verify_key("ADMIN_TOKEN", request.bearer(), admin_token) catch e {
+    return auth.key_unavailable(e)
+  }
+
+  auth.by_proof_lookup(proof, _ => :found("admin", Int(Role.admin)))
+}
+
+fn admit_only(roles: [Role], caller: SignedIn<Text>) {
+  if not roles.any(role => Int(role) == caller.role) { fail error.forbidden() }
+}
+
+pub check Admin {}
+
+pub Admin is verbs.Caller<Text> {
+  checks = ["not a customer", "not a marketer", "not billing"]
+  fn admit(take by: SignedIn<Text>, _given: (), edit _tx: NoDatabase) -> Admin {
+    admit_only([:admin], by)
+    Admin {}
+  }
+}
+
+// ## Tables
+
+pub type StaffMembers {}
+StaffMembers is tables.Shared { name = "staff_member" }
+
+pub StaffMembers is row_ids.Table {
+  Key = Int
+  fn column() -> row_ids.Column { StaffMembers.whole().ids_in("id") }
+}
+
+pub fn staff_members(_: Admin) -> sql.Writable<StaffMembers, sql.Everyone> { StaffMembers.rows() }
