@@ -21,12 +21,27 @@ pub type Job = marketer | billing
 pub Job is Json
 pub Job is Row
 
+table role_of(job: Job) -> Role {
+  :marketer => :marketer
+  :billing  => :billing
+}
+
+data StaffToken is Row { id: Int, role: Job }
+
+// The admin's token is a setting. Every other is stored, as its hash.
 pub fn sign_in(request: http.SignInRequest, admin_token: keys.Key) -> auth.SignIn<Text> {
   proof = auth.verify_key("ADMIN_TOKEN", request.bearer(), admin_token) catch e {
     return auth.key_unavailable(e)
   }
 
-  auth.by_proof_lookup(proof, _ => :found("admin", Int(Role.admin)))
+  if proof is not none {
+    return auth.by_proof_lookup(proof, _ => :found("admin", Int(Role.admin)))
+  }
+
+  auth.by_hash(request.bearer(), hash => {
+    member = StaffMembers.whole().find_by_token<StaffToken>("token_hash", hash) else return :unknown
+    :found("staff:{member.id}", Int(role_of(member.role)))
+  })
 }
 
 fn admit_only(roles: [Role], caller: SignedIn<Text>) {

@@ -1,5 +1,6 @@
 // What the scenes share. A scene runs the real server beside an empty database, on a simulated
 // network, and on a clock that starts on 2027-03-01 just after 09:00 UTC.
+import json
 import keys { FakeKeys }
 import server/db { Schema }
 import server/scenarios { TestClient, as_user }
@@ -21,3 +22,11 @@ pub fn with_token(name: Str, token: Str) -> TestClient {
 }
 
 pub fn admin() -> TestClient { with_token("admin", admin_token) }
+
+// Adds a member of staff, and returns a client who is signed in as them.
+pub fn hire(name: Str, role: Str) -> TestClient {
+  id = admin()
+    .post("/staff", json.object().put("name", name).put("role", role).finish())
+    .int_at("id")
+  with_token(name, admin().post("/staff/{id}/token", "").text_at("token"))
+}

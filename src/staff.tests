@@ -1,6 +1,6 @@
 import keys { KeyChecks }
 import server/scenarios { anonymous }
-import ./helpers { admin, with_server }
+import ./helpers { admin, hire, with_server }
 
 with scenarios
 with Keys, KeyChecks = helpers.fake_keys()
@@ -12,5 +12,30 @@ test "only the admin adds staff" {
     expect helpers.with_token("guess", "not the admin's token").post("/staff", body).status() == 401
     expect admin().post("/staff", body).body == `{"id":1,"name":"Bea","role":"billing"}`
     expect admin().post("/staff", `{"name":"Al","role":"admin"}`).status() == 400
+  })
+}
+
+test "staff can't manage staff" {
+  with_server(() => {
+    for member in [hire("Bea", "billing"), hire("Max", "marketer")] {
+      expect member.post("/staff", `{"name":"Al","role":"billing"}`).status() == 403
+      expect member.get("/staff").status() == 403
+      expect member.post("/staff/1/token", "").status() == 403
+      expect member.delete("/staff/1/token").status() == 403
+    }
+
+    expect admin().get("/staff").text_at("items.1.name") == "Max"
+  })
+}
+
+test "a token stops working once it's replaced or revoked" {
+  with_server(() => {
+    (bea, max) = (hire("Bea", "billing"), hire("Max", "marketer"))
+    expect admin().post("/staff/1/token", "").status() == 201
+    expect bea.get("/staff").status() == 401 and max.get("/staff").status() == 403
+
+    expect admin().delete("/staff/2/token").status() == 204
+    expect max.get("/staff").status() == 401
+    expect admin().post("/staff/3/token", "").status() == 404
   })
 }
