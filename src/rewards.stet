@@ -88,3 +88,56 @@ pub fn Terms.split(self, pool: Cents, earned: [Cents]) -> List<Cents> {
 
   rewards
 }
+
+// ## Reversing
+// A reversal depends only on the reward as it was awarded, and on how much of the price has gone
+// back. The chain and the terms play no part.
+
+// Returns what's left of a reward once `refunded` of its purchase's price has gone back.
+fn kept(reward: Cents, price: PositiveCents, refunded: Cents) -> Cents {
+  proved require refunded <= price
+  claim result * price <= reward * (price - refunded) < (result + 1) * price
+
+  reward.mul_div(price - refunded, price, :floor) else never
+}
+
+// Returns what one more refund takes back from a reward, given the total of the `earlier` refunds.
+pub fn reversal(
+  reward: Cents,
+  price: PositiveCents,
+  earlier: Cents,
+  refund: PositiveCents,
+) -> Cents {
+  proved require earlier + refund <= price
+  claim result <= reward
+
+  kept(reward, price, earlier) - kept(reward, price, earlier + refund)
+}
+
+// What a series of refunds takes back from a reward, when they're posted one at a time.
+spec fn reversed_by(refunds: [PositiveCents], reward: Cents, price: PositiveCents) -> Int {
+  require refunds.sum() <= price
+
+  last = refunds.last() else return 0
+  earlier = refunds[..refunds.size - 1]
+  reversed_by(earlier, reward, price) + reversal(reward, price, earlier.sum(), last)
+}
+
+// However a refund is split up, the customer loses the refunded part of their reward, rounded up to
+// a cent. So they never lose more than they were given, and a full refund leaves them nothing.
+pub proof fn refunds_reverse_exactly(
+  refunds: [PositiveCents],
+  reward: Cents,
+  price: PositiveCents,
+) {
+  require refunds.sum() <= price
+
+  spec reversed = reversed_by(refunds, reward, price)
+  claim (reversed - 1) * price < reward * refunds.sum() <= reversed * price
+  claim 0 <= reversed <= reward
+  claim if refunds.sum() == price { reversed == reward }
+
+  if not refunds.is_empty() {
+    refunds_reverse_exactly(refunds[..refunds.size - 1], reward, price)
+  }
+}

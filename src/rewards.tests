@@ -36,3 +36,16 @@ test "shares have to shrink, and fit in the pool" {
 
   expect json.try_decode<LevelShares>("[6000,4000]") is not none
 }
+
+test "a refund takes back its part of a reward, rounded up" {
+  expect reversal(500, 10_000, 0, 10_000) == 500
+  expect reversal(500, 10_000, 0, 2500) == 125
+  expect reversal(500, 10_000, 0, 1) == 1
+  expect reversal(max_cents, max_cents, 1, max_cents - 1) == max_cents - 1
+}
+
+test "rounding doesn't pile up over many refunds" {
+  expect [reversal(10, 300, 0, 100), reversal(10, 300, 100, 100), reversal(10, 300, 200, 100)]
+    == [4, 3, 3]
+  expect reversal(500, 10_000, 1, 1) == 0
+}
