@@ -58,6 +58,16 @@ pub Admin is verbs.Caller<Text> {
   }
 }
 
+pub check Billing {}
+
+pub Billing is verbs.Caller<Text> {
+  checks = ["not a customer", "not a marketer"]
+  fn admit(take by: SignedIn<Text>, _given: (), edit _tx: NoDatabase) -> Billing {
+    admit_only([:billing, :admin], by)
+    Billing {}
+  }
+}
+
 // ## Tables
 
 pub type StaffMembers {}
@@ -69,3 +79,13 @@ pub StaffMembers is row_ids.Table {
 }
 
 pub fn staff_members(_: Admin) -> sql.Writable<StaffMembers, sql.Everyone> { StaffMembers.rows() }
+
+pub type Customers {}
+Customers is tables.Shared { name = "customer" }
+
+pub Customers is row_ids.Table {
+  Key = Int
+  fn column() -> row_ids.Column { Customers.whole().ids_in("id") }
+}
+
+pub fn customers(_: Billing) -> sql.Writable<Customers, sql.Everyone> { Customers.rows() }

@@ -20,5 +20,16 @@ pub Migrations is db.Schema {
           token_hash bytea unique)
         """,
     ),
+    db.step(
+      "create_customer",
+      """
+        create table customer (
+          id bigserial primary key,
+          name text not null,
+          referrer_id bigint references customer,
+          is_active boolean not null default true,
+          token_hash bytea unique)
+        """,
+    ),
   ]
 }

@@ -30,3 +30,14 @@ pub fn hire(name: Str, role: Str) -> TestClient {
     .int_at("id")
   with_token(name, admin().post("/staff/{id}/token", "").text_at("token"))
 }
+
+// Returns the new customer's id.
+pub fn add_customer(name: Str, referrer_id: Int? = none) -> Int {
+  body = json.object().put("name", name).put("referrer_id", referrer_id).finish()
+  admin().post("/customers", body).int_at("id")
+}
+
+pub fn set_active(id: Int, is_active: Bool) {
+  body = json.object().put("is_active", is_active).finish()
+  expect admin().put("/customers/{id}/active", body).status() == 200
+}

@@ -1,0 +1,54 @@
+// Billing staff record the customers, who invited each of them, and who is still active.
+import error
+import json { Json }
+import sql { Row }
+import server/db { Page, Tx }
+import server/http { Created }
+import server/row
+import server/row_ids { Id }
+import server/verbs { Verbs }
+import ./access { Billing, Customers }
+import ./inputs { Name, Paging }
+
+pub fn add_routes(edit router: http.Router<Text>) {
+  router.change("POST /customers", add_customer)
+  router.read("GET /customers", list_customers)
+  router.read("GET /customers/:id", show_customer)
+  router.change("PUT /customers/:id/active", set_active)
+}
+
+data Customer is Row { id: Id<Customers>, name: Text, referrer_id: Int?, is_active: Bool }
+Customer is Json { writes_null = true }
+
+// Fails with 422 if a request's body names a customer who isn't there.
+pub fn must_exist(billing: Billing, edit tx: Tx, id: Int) {
+  if tx.one<Int>("select id from {access.customers(billing)} where id = {id}") is none {
+    fail error.new(422, "there's no such customer", code: "unknown_customer")
+  }
+}
+
+data NewCustomer is Json { name: Name, referrer_id: Int? }
+
+fn add_customer(billing: Billing, edit tx: Tx, new: NewCustomer) -> Created<Customer> {
+  if new.referrer_id is some(referrer_id) { must_exist(billing, edit tx, referrer_id) }
+  Created(row.required(tx.execute_one<Customer>("""
+    insert into {access.customers(billing)} (name, referrer_id)
+    values ({new.name}, {new.referrer_id}) returning *
+    """)))
+}
+
+fn list_customers(billing: Billing, paging: Paging) -> Page<Customer> {
+  db.page<Customer>(access.customers(billing), "id", paging.page())
+}
+
+fn show_customer(billing: Billing, id: Int) -> Customer {
+  error.found(db.find<Customer>(access.customers(billing), id))
+}
+
+data Activity is Json { is_active: Bool }
+
+fn set_active(billing: Billing, edit tx: Tx, id: Int, new: Activity) -> Customer {
+  error.found(tx.execute_one<Customer>("""
+    update {access.customers(billing)} set is_active = {new.is_active} where id = {id} returning *
+    """))
+}
