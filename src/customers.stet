@@ -15,6 +15,7 @@ pub fn add_routes(edit router: http.Router<Text>) {
   router.read("GET /customers", list_customers)
   router.read("GET /customers/:id", show_customer)
   router.change("PUT /customers/:id/active", set_active)
+  router.change("PUT /customers/:id/referrer", set_referrer)
 }
 
 data Customer is Row { id: Id<Customers>, name: Text, referrer_id: Int?, is_active: Bool }
@@ -50,5 +51,17 @@ data Activity is Json { is_active: Bool }
 fn set_active(billing: Billing, edit tx: Tx, id: Int, new: Activity) -> Customer {
   error.found(tx.execute_one<Customer>("""
     update {access.customers(billing)} set is_active = {new.is_active} where id = {id} returning *
+    """))
+}
+
+// The field has to be sent, so that an empty body can't cut a chain. A null means nobody.
+data NewReferrer is Json { referrer_id: Int?? }
+
+// The database refuses a loop with 409, by the rule `never_own_referrer`.
+fn set_referrer(billing: Billing, edit tx: Tx, id: Int, new: NewReferrer) -> Customer {
+  referrer_id = error.check_field("referrer_id", new.referrer_id, "is needed")
+  if referrer_id is some(referrer) { must_exist(billing, edit tx, referrer) }
+  error.found(tx.execute_one<Customer>("""
+    update {access.customers(billing)} set referrer_id = {referrer_id} where id = {id} returning *
     """))
 }

@@ -1,6 +1,7 @@
 import keys { KeyChecks }
+import tasks
 import server/scenarios
-import ./helpers { admin, hire, with_server }
+import ./helpers { add_chain, enroll, admin, hire, move_under, with_server }
 
 with scenarios
 with Keys, KeyChecks = helpers.fake_keys()
@@ -25,5 +26,40 @@ test "a new customer can't name the id that they're about to get as their referr
   with_server(() => {
     refused = admin().post("/customers", `{"name":"Ann","referrer_id":1}`)
     expect refused.status() == 422 and refused.text_at("code") == "unknown_customer"
+  })
+}
+
+test "a referrer can be changed or removed" {
+  with_server(() => {
+    (ann, bo) = (enroll("Ann"), enroll("Bo"))
+    expect move_under(ann, bo).int_at("referrer_id") == bo
+    expect admin().put("/customers/{ann}/referrer", `{}`).status() == 400
+    expect move_under(ann, 99).status() == 422 and move_under(99, ann).status() == 404
+    expect move_under(ann, none).json_at("referrer_id") == "null"
+    expect move_under(bo, ann).status() == 200
+  })
+}
+
+test "nobody becomes their own referrer, at any depth" {
+  with_server(() => {
+    chain = add_chain(["Ann", "Bo", "Cy", "Di", "Ed"])
+    helpers.set_active(chain[2], false)  // An inactive customer is still a link.
+    for at, id in chain {
+      for below in chain[at..] { expect move_under(id, below).status() == 409 }
+    }
+
+    expect admin().get("/customers/{chain[0]}").json_at("referrer_id") == "null"
+    expect move_under(chain[4], chain[0]).status() == 200
+  })
+}
+
+test "changes that would only make a loop together can't all be saved" {
+  with_server(() => {
+    chains = [add_chain(["Ann", "Bo"]), add_chain(["Cy", "Di"]), add_chain(["Ed", "Flo"])]
+    statuses = simulate(only: [], () => {
+      tasks.map_index(3, at => move_under(chains[at][0], chains[(at + 1) % 3][1]).status())
+    })
+
+    expect statuses.sorted() == [200, 200, 409]
   })
 }

@@ -1,5 +1,6 @@
 // The tables, and the rules that the database keeps whichever route or program writes to it.
 import server/db
+import server/db_rules
 import server/idempotency_sql
 
 pub type Migrations {}
@@ -30,6 +31,26 @@ pub Migrations is db.Schema {
           is_active boolean not null default true,
           token_hash bytea unique)
         """,
+    ),
+    db_rules.on_update(
+      "never_own_referrer",
+      "customer",
+      """
+        new.referrer_id is not distinct from old.referrer_id or not exists (
+          with recursive above (id) as (
+            select new.referrer_id
+            union
+            select (select customer.referrer_id from customer where customer.id = above.id)
+            from above where above.id is not null)
+          select 1 from above where above.id = new.id)
+        """,
+      message: "a customer can't be their own referrer, at any depth",
+    ),
+    // Without this, one insert of several rows could make a loop.
+    db_rules.on_insert(
+      "referrer_comes_first",
+      "customer",
+      "new.referrer_id is null or new.referrer_id < new.id",
     ),
   ]
 }

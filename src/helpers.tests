@@ -3,7 +3,7 @@
 import json
 import keys { FakeKeys }
 import server/db { Schema }
-import server/scenarios { TestClient, as_user }
+import server/scenarios { Reply, TestClient, as_user }
 import server/test_db
 import ./database
 import ./main
@@ -32,7 +32,7 @@ pub fn hire(name: Str, role: Str) -> TestClient {
 }
 
 // Returns the new customer's id.
-pub fn add_customer(name: Str, referrer_id: Int? = none) -> Int {
+pub fn enroll(name: Str, referrer_id: Int? = none) -> Int {
   body = json.object().put("name", name).put("referrer_id", referrer_id).finish()
   admin().post("/customers", body).int_at("id")
 }
@@ -40,4 +40,16 @@ pub fn add_customer(name: Str, referrer_id: Int? = none) -> Int {
 pub fn set_active(id: Int, is_active: Bool) {
   body = json.object().put("is_active", is_active).finish()
   expect admin().put("/customers/{id}/active", body).status() == 200
+}
+
+pub fn move_under(id: Int, referrer_id: Int?) -> Reply {
+  value = if referrer_id is some(referrer) { "{referrer}" } else { "null" }
+  admin().put("/customers/{id}/referrer", "\{\"referrer_id\":{value}}")
+}
+
+// Adds customers who each invited the next, and returns their ids from the top down.
+pub fn add_chain(names: [Str]) -> List<Int> {
+  var ids = List<Int>()
+  for name in names { ids.push(enroll(name, ids.last())) }
+  ids
 }
