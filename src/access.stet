@@ -6,7 +6,7 @@ import json { Json }
 import keys
 import sql { Row }
 import server/auth
-import server/http { SignedIn }
+import server/http { SignedIn, Staff }
 import server/row_ids
 import server/tables
 import server/verbs { NoDatabase }
@@ -68,6 +68,16 @@ pub Billing is verbs.Caller<Text> {
   }
 }
 
+pub check Marketer {}
+
+pub Marketer is verbs.Caller<Text> {
+  checks = ["not a customer", "not billing"]
+  fn admit(take by: SignedIn<Text>, _given: (), edit _tx: NoDatabase) -> Marketer {
+    admit_only([:marketer, :admin], by)
+    Marketer {}
+  }
+}
+
 // ## Tables
 
 pub type StaffMembers {}
@@ -89,3 +99,9 @@ pub Customers is row_ids.Table {
 }
 
 pub fn customers(_: Billing) -> sql.Writable<Customers, sql.Everyone> { Customers.rows() }
+
+pub type Plans {}
+Plans is tables.Shared { name = "plan" }
+
+pub fn plans_to_set(_: Marketer) -> sql.Writable<Plans, sql.Everyone> { Plans.rows() }
+pub fn plans_to_show(_: Staff<Text>) -> sql.Rows<Plans> { Plans.rows().read_only() }

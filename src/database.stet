@@ -52,5 +52,18 @@ pub Migrations is db.Schema {
       "customer",
       "new.referrer_id is null or new.referrer_id < new.id",
     ),
+    db.step(
+      "create_plan",
+      """
+        create table plan (
+          id bigserial primary key,
+          pool_bps bigint not null,
+          max_pool_cents bigint not null,
+          level_bps bigint[] not null,
+          monthly_cap_cents bigint not null,
+          refund_days bigint not null,
+          set_at timestamptz not null default now())
+        """,
+    ),
   ]
 }

@@ -7,6 +7,7 @@ import server/scenarios { Reply, TestClient, as_user }
 import server/test_db
 import ./database
 import ./main
+import ./rewards { Terms }
 
 const admin_token: Str = "the admin's token for tests"
 
@@ -52,4 +53,17 @@ pub fn add_chain(names: [Str]) -> List<Int> {
   var ids = List<Int>()
   for name in names { ids.push(enroll(name, ids.last())) }
   ids
+}
+
+// A purchase of $100 has a pool of $10, and rewards of $5, $3 and $2.
+pub const usual_terms = Terms {
+  pool_bps: 1000,
+  max_pool_cents: 5000,
+  level_bps: [5000, 3000, 2000],
+  monthly_cap_cents: 10_000,
+  refund_days: 30,
+}
+
+pub fn set_plan(terms: Terms = usual_terms) {
+  expect admin().post("/plans", json.encode(terms)).status() == 201
 }

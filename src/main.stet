@@ -11,11 +11,13 @@ import server/http
 import ./access { Role }
 import ./customers
 import ./database
+import ./plans
 import ./staff
 
 fn add_routes(edit router: http.Router<Text>) {
   staff.add_routes(edit router)
   customers.add_routes(edit router)
+  plans.add_routes(edit router)
   router.health("/healthz", () => true)
 }
 

@@ -1,0 +1,32 @@
+// Marketers set the terms of the rewards. A plan is never edited: the newest one is in force, and
+// the older ones explain the purchases that were posted under them.
+import json { Json }
+import sql { Row }
+import server/db { Page, Tx }
+import server/http { Created, Staff }
+import server/row
+import server/verbs { Verbs }
+import ./access { Marketer }
+import ./inputs { Paging }
+import ./rewards { Terms }
+
+pub fn add_routes(edit router: http.Router<Text>) {
+  router.change("POST /plans", add_plan)
+  router.read("GET /plans", list_plans)
+}
+
+pub data Plan is Json, Row { id: Int, set_at: Moment, terms: Terms }
+
+fn add_plan(marketer: Marketer, edit tx: Tx, terms: Terms) -> Created<Plan> {
+  Created(row.required(tx.execute_one<Plan>("""
+    insert into {access.plans_to_set(marketer)}
+      (pool_bps, max_pool_cents, level_bps, monthly_cap_cents, refund_days)
+    values ({terms.pool_bps}, {terms.max_pool_cents}, {terms.level_bps}::bigint[],
+      {terms.monthly_cap_cents}, {terms.refund_days})
+    returning *
+    """)))
+}
+
+fn list_plans(staff: Staff<Text>, paging: Paging) -> Page<Plan> {
+  db.page<Plan>(access.plans_to_show(staff), "id desc", paging.page())
+}
