@@ -105,3 +105,19 @@ Plans is tables.Shared { name = "plan" }
 
 pub fn plans_to_set(_: Marketer) -> sql.Writable<Plans, sql.Everyone> { Plans.rows() }
 pub fn plans_to_show(_: Staff<Text>) -> sql.Rows<Plans> { Plans.rows().read_only() }
+pub fn plans_to_apply(_: Billing) -> sql.Rows<Plans> { Plans.rows().read_only() }
+
+pub type Purchases {}
+Purchases is tables.Shared { name = "purchase" }
+
+pub Purchases is row_ids.Table {
+  Key = Int
+  fn column() -> row_ids.Column { Purchases.whole().ids_in("id") }
+}
+
+pub fn purchases(_: Billing) -> sql.Writable<Purchases, sql.Everyone> { Purchases.rows() }
+
+pub type Rewards {}
+Rewards is tables.Shared { name = "reward" }
+
+pub fn rewards(_: Billing) -> sql.Writable<Rewards, sql.Everyone> { Rewards.rows() }

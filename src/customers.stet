@@ -9,6 +9,7 @@ import server/row_ids { Id }
 import server/verbs { Verbs }
 import ./access { Billing, Customers }
 import ./inputs { Name, Paging }
+import ./rewards { Referrer }
 
 pub fn add_routes(edit router: http.Router<Text>) {
   router.change("POST /customers", add_customer)
@@ -64,4 +65,19 @@ fn set_referrer(billing: Billing, edit tx: Tx, id: Int, new: NewReferrer) -> Cus
   error.found(tx.execute_one<Customer>("""
     update {access.customers(billing)} set referrer_id = {referrer_id} where id = {id} returning *
     """))
+}
+
+// Returns everyone above a customer, from their own referrer to the one whom nobody invited.
+pub fn chain_above(billing: Billing, edit tx: Tx, id: Int) -> List<Referrer> {
+  customers = access.customers(billing)
+
+  // `limit 1` makes each step a lookup by id. As a plain join, it can be planned as a scan.
+  tx.all<Referrer>("""
+    with recursive chain as (
+      select id, is_active, referrer_id, 0 as depth from {customers} where id = {id}
+      union all
+      select above.id, above.is_active, above.referrer_id, chain.depth + 1
+      from chain, lateral (select * from {customers} where id = chain.referrer_id limit 1) above)
+    select id, is_active from chain where depth > 0 order by depth
+    """)
 }

@@ -65,5 +65,45 @@ pub Migrations is db.Schema {
           set_at timestamptz not null default now())
         """,
     ),
+    db.step(
+      "create_purchase",
+      """
+        create table purchase (
+          id bigserial primary key,
+          reference text not null unique,
+          buyer_id bigint not null references customer,
+          amount_cents bigint not null check (amount_cents > 0),
+          plan_id bigint not null references plan,
+          pool_cents bigint not null check (pool_cents between 0 and amount_cents),
+          posted_at timestamptz not null,
+          refund_period_ends_at timestamptz not null check (refund_period_ends_at >= posted_at));
+
+        create table reward (
+          id bigserial primary key,
+          purchase_id bigint not null references purchase,
+          customer_id bigint not null references customer,
+          level bigint not null,
+          cents bigint not null check (cents > 0),
+          awarded_at timestamptz not null,
+          releases_at timestamptz not null,
+          unique (purchase_id, customer_id));
+        create index reward_by_month on reward (customer_id, awarded_at)
+        """,
+    ),
+    db_rules.always(
+      "rewards_fit_pool",
+      "purchase",
+      "pool_cents >= (select coalesce(sum(cents), 0) from reward where purchase_id = purchase.id)",
+    ),
+    // A reward has copies of its purchase's two times, so that they can be indexed by customer.
+    db_rules.always(
+      "held_for_refund_period",
+      "purchase",
+      """
+        not exists (
+          select 1 from reward where purchase_id = purchase.id
+            and (awarded_at <> purchase.posted_at or releases_at <> purchase.refund_period_ends_at))
+        """,
+    ),
   ]
 }

@@ -2,6 +2,7 @@
 // network, and on a clock that starts on 2027-03-01 just after 09:00 UTC.
 import json
 import keys { FakeKeys }
+import time
 import server/db { Schema }
 import server/scenarios { Reply, TestClient, as_user }
 import server/test_db
@@ -66,4 +67,23 @@ pub const usual_terms = Terms {
 
 pub fn set_plan(terms: Terms = usual_terms) {
   expect admin().post("/plans", json.encode(terms)).status() == 201
+}
+
+pub fn buy(reference: Str, buyer_id: Int, cents: Int = 10_000) -> Reply {
+  body =
+    json.object().put("reference", reference).put("buyer_id", buyer_id).put("amount_cents", cents)
+  admin().post("/purchases", body.finish())
+}
+
+// Returns the customer and the cents of each item in one of a reply's lists.
+pub fn shares(reply: Reply, list: Str = "rewards") -> List<(Int, Int)> {
+  List.filled_by(reply.int_at("{list}.size"), at => {
+    (reply.int_at("{list}.{at}.customer_id"), reply.int_at("{list}.{at}.cents"))
+  })
+}
+
+// Sets the clock forward to a time such as "2027-04-01T00:00:00Z".
+pub fn skip_to(timestamp: Str) {
+  moment = time.parse(timestamp) else panic("that's not a timestamp")
+  scenarios.move_clock(moment - Moment.from_ms(scenarios.checkpoint().at))
 }

@@ -3,5 +3,8 @@ import server/owned
 
 pub type Name = Text where 1 <= it.char_count() <= 200
 
+// The billing system's own id for a purchase or a refund.
+pub type Reference = Text where 1 <= it.char_count() <= 200
+
 // A list's `after` and `limit`, from the query string.
 pub type Paging = owned.Wanted<200>

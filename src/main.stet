@@ -12,12 +12,14 @@ import ./access { Role }
 import ./customers
 import ./database
 import ./plans
+import ./purchases
 import ./staff
 
 fn add_routes(edit router: http.Router<Text>) {
   staff.add_routes(edit router)
   customers.add_routes(edit router)
   plans.add_routes(edit router)
+  purchases.add_routes(edit router)
   router.health("/healthz", () => true)
 }
 

@@ -1,12 +1,13 @@
 // Marketers set the terms of the rewards. A plan is never edited: the newest one is in force, and
 // the older ones explain the purchases that were posted under them.
+import error
 import json { Json }
 import sql { Row }
 import server/db { Page, Tx }
 import server/http { Created, Staff }
 import server/row
 import server/verbs { Verbs }
-import ./access { Marketer }
+import ./access { Billing, Marketer }
 import ./inputs { Paging }
 import ./rewards { Terms }
 
@@ -29,4 +30,9 @@ fn add_plan(marketer: Marketer, edit tx: Tx, terms: Terms) -> Created<Plan> {
 
 fn list_plans(staff: Staff<Text>, paging: Paging) -> Page<Plan> {
   db.page<Plan>(access.plans_to_show(staff), "id desc", paging.page())
+}
+
+pub fn in_force(billing: Billing, edit tx: Tx) -> Plan {
+  tx.one<Plan>("select * from {access.plans_to_apply(billing)} order by id desc limit 1")
+    else fail error.conflict("a marketer has to set a plan first", code: "no_plan")
 }
