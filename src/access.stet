@@ -121,3 +121,18 @@ pub type Rewards {}
 Rewards is tables.Shared { name = "reward" }
 
 pub fn rewards(_: Billing) -> sql.Writable<Rewards, sql.Everyone> { Rewards.rows() }
+
+pub type Refunds {}
+Refunds is tables.Shared { name = "refund" }
+
+pub Refunds is row_ids.Table {
+  Key = Int
+  fn column() -> row_ids.Column { Refunds.whole().ids_in("id") }
+}
+
+pub fn refunds(_: Billing) -> sql.Writable<Refunds, sql.Everyone> { Refunds.rows() }
+
+pub type Reversals {}
+Reversals is tables.Shared { name = "reversal" }
+
+pub fn reversals(_: Billing) -> sql.Writable<Reversals, sql.Everyone> { Reversals.rows() }

@@ -105,5 +105,59 @@ pub Migrations is db.Schema {
             and (awarded_at <> purchase.posted_at or releases_at <> purchase.refund_period_ends_at))
         """,
     ),
+    db.step(
+      "create_refund",
+      """
+        alter table purchase add refunded_cents bigint not null default 0
+          check (refunded_cents between 0 and amount_cents);
+        alter table reward add reversed_cents bigint not null default 0
+          check (reversed_cents between 0 and cents);
+
+        create table refund (
+          id bigserial primary key,
+          reference text not null unique,
+          purchase_id bigint not null references purchase,
+          amount_cents bigint not null check (amount_cents > 0),
+          posted_at timestamptz not null);
+        create index refund_by_purchase on refund (purchase_id, id);
+
+        create table reversal (
+          refund_id bigint not null references refund,
+          reward_id bigint not null references reward,
+          cents bigint not null check (cents > 0),
+          primary key (reward_id, refund_id))
+        """,
+    ),
+    db_rules.always(
+      "refunds_add_up",
+      "purchase",
+      """
+        refunded_cents =
+          (select coalesce(sum(amount_cents), 0) from refund where purchase_id = purchase.id)
+        """,
+    ),
+    db_rules.always(
+      "reversals_add_up",
+      "reward",
+      "reversed_cents = (select coalesce(sum(cents), 0) from reversal where reward_id = reward.id)",
+    ),
+    // Each reward has lost the part that's been refunded, rounded up to a cent.
+    db_rules.always(
+      "reversals_match_refunds",
+      "purchase",
+      """
+        not exists (
+          select 1 from reward where purchase_id = purchase.id and reversed_cents <> div(
+            cents::numeric * purchase.refunded_cents + purchase.amount_cents - 1,
+            purchase.amount_cents))
+        """,
+    ),
+    db_rules.on_update(
+      "reward_stays_as_awarded",
+      "reward",
+      """
+        (new.purchase_id, new.customer_id, new.cents) = (old.purchase_id, old.customer_id, old.cents)
+        """,
+    ),
   ]
 }

@@ -87,3 +87,8 @@ pub fn skip_to(timestamp: Str) {
   moment = time.parse(timestamp) else panic("that's not a timestamp")
   scenarios.move_clock(moment - Moment.from_ms(scenarios.checkpoint().at))
 }
+
+pub fn refund(reference: Str, purchase_id: Int, cents: Int) -> Reply {
+  body = json.object().put("reference", reference).put("amount_cents", cents).finish()
+  admin().post("/purchases/{purchase_id}/refunds", body)
+}

@@ -13,6 +13,7 @@ import ./customers
 import ./database
 import ./plans
 import ./purchases
+import ./refunds
 import ./staff
 
 fn add_routes(edit router: http.Router<Text>) {
@@ -20,6 +21,7 @@ fn add_routes(edit router: http.Router<Text>) {
   customers.add_routes(edit router)
   plans.add_routes(edit router)
   purchases.add_routes(edit router)
+  refunds.add_routes(edit router)
   router.health("/healthz", () => true)
 }
 

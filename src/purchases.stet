@@ -26,13 +26,20 @@ pub data Purchase is Json, Row {
   reference: Text,
   buyer_id: Int,
   amount_cents: PositiveCents,
+  refunded_cents: Cents,
   plan_id: Int,
   pool_cents: Cents,
   posted_at: Moment,
   refund_period_ends_at: Moment,
 }
 
-pub data Reward is Json, Row { id: Int, customer_id: Int, level: Int, cents: Cents }
+pub data Reward is Json, Row {
+  id: Int,
+  customer_id: Int,
+  level: Int,
+  cents: Cents,
+  reversed_cents: Cents,
+}
 
 data Receipt is Json { purchase: format.Flat<Purchase>, rewards: List<Reward> }
 
@@ -99,7 +106,7 @@ fn award(billing: Billing, edit tx: Tx, purchase: Purchase, terms: Terms, chain:
 // Returns what counts against a customer's cap.
 fn earned_in(billing: Billing, edit tx: Tx, customer_id: Int, month: Period) -> Cents {
   row.required(tx.one<Cents>("""
-    select coalesce(sum(cents), 0)::bigint from {access.rewards(billing)}
+    select coalesce(sum(cents - reversed_cents), 0)::bigint from {access.rewards(billing)}
     where customer_id = {customer_id} and awarded_at >= {month.start} and awarded_at < {month.end}
     """))
 }
