@@ -6,6 +6,7 @@ import json { Json }
 import keys
 import sql { Row }
 import server/auth
+import server/db { Tx }
 import server/http { SignedIn, Staff }
 import server/row_ids
 import server/tables
@@ -27,6 +28,9 @@ table role_of(job: Job) -> Role {
 }
 
 data StaffToken is Row { id: Int, role: Job }
+data CustomerToken is Row { id: Int }
+
+fn customer_name(id: Int) -> Text { "customer:{id}" }
 
 // The admin's token is a setting. Every other is stored, as its hash.
 pub fn sign_in(request: http.SignInRequest, admin_token: keys.Key) -> auth.SignIn<Text> {
@@ -39,8 +43,13 @@ pub fn sign_in(request: http.SignInRequest, admin_token: keys.Key) -> auth.SignI
   }
 
   auth.by_hash(request.bearer(), hash => {
-    member = StaffMembers.whole().find_by_token<StaffToken>("token_hash", hash) else return :unknown
-    :found("staff:{member.id}", Int(role_of(member.role)))
+    if StaffMembers.whole().find_by_token<StaffToken>("token_hash", hash) is some(member) {
+      return :found("staff:{member.id}", Int(role_of(member.role)))
+    }
+
+    customer =
+      Customers.whole().find_by_token<CustomerToken>("token_hash", hash) else return :unknown
+    :found(customer_name(customer.id), Int(Role.customer))
   })
 }
 
@@ -75,6 +84,22 @@ pub Marketer is verbs.Caller<Text> {
   fn admit(take by: SignedIn<Text>, _given: (), edit _tx: NoDatabase) -> Marketer {
     admit_only([:marketer, :admin], by)
     Marketer {}
+  }
+}
+
+// Someone who may see the rewards of the customer in the path: that customer, or billing staff.
+pub check AccountReader { pub customer_id: Int }
+
+data InPath { id: Int }
+
+pub AccountReader is verbs.Caller<Text> {
+  checks = ["not a marketer", "not another customer"]
+  fn admit(take by: SignedIn<Text>, given: InPath, edit tx: Tx) -> AccountReader {
+    admit_only([:customer, :billing, :admin], by)
+    if by.role == Int(Role.customer) and by.id != customer_name(given.id) { fail error.not_found() }
+    customer_id =
+      error.found(tx.one<Int>("select id from {Customers.rows()} where id = {given.id}"))
+    AccountReader { customer_id }
   }
 }
 
@@ -122,6 +147,10 @@ Rewards is tables.Shared { name = "reward" }
 
 pub fn rewards(_: Billing) -> sql.Writable<Rewards, sql.Everyone> { Rewards.rows() }
 
+pub fn account_rewards(reader: AccountReader) -> sql.Rows<Rewards> {
+  Rewards.rows().where("customer_id = {reader.customer_id}").read_only()
+}
+
 pub type Refunds {}
 Refunds is tables.Shared { name = "refund" }
 
@@ -136,3 +165,15 @@ pub type Reversals {}
 Reversals is tables.Shared { name = "reversal" }
 
 pub fn reversals(_: Billing) -> sql.Writable<Reversals, sql.Everyone> { Reversals.rows() }
+
+pub data DatedReversal is Row { reward_id: Int, refund_id: Int, cents: Int, posted_at: Moment }
+
+pub fn account_reversals(reader: AccountReader) -> sql.Rows<DatedReversal> {
+  """
+    select reversal.reward_id, reversal.refund_id, reversal.cents, refund.posted_at
+    from {account_rewards(reader)}
+      join {Reversals.rows()} on reversal.reward_id = reward.id
+      join {Refunds.rows()} on refund.id = reversal.refund_id
+    where reward.reversed_cents > 0
+    """
+}

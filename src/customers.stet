@@ -2,6 +2,7 @@
 import error
 import json { Json }
 import sql { Row }
+import server/auth
 import server/db { Page, Tx }
 import server/http { Created }
 import server/row
@@ -17,6 +18,7 @@ pub fn add_routes(edit router: http.Router<Text>) {
   router.read("GET /customers/:id", show_customer)
   router.change("PUT /customers/:id/active", set_active)
   router.change("PUT /customers/:id/referrer", set_referrer)
+  router.change("POST /customers/:id/token", replace_token, key: :ignored)
 }
 
 data Customer is Row { id: Id<Customers>, name: Text, referrer_id: Int?, is_active: Bool }
@@ -65,6 +67,12 @@ fn set_referrer(billing: Billing, edit tx: Tx, id: Int, new: NewReferrer) -> Cus
   error.found(tx.execute_one<Customer>("""
     update {access.customers(billing)} set referrer_id = {referrer_id} where id = {id} returning *
     """))
+}
+
+fn replace_token(billing: Billing, edit tx: Tx, id: Int) -> http.Response {
+  token = auth.new_token()
+  tx.must_change("update {access.customers(billing)} set token_hash = {token.hash} where id = {id}")
+  http.json_with_token(201, "token", token)
 }
 
 // Returns everyone above a customer, from their own referrer to the one whom nobody invited.

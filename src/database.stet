@@ -159,5 +159,12 @@ pub Migrations is db.Schema {
         (new.purchase_id, new.customer_id, new.cents) = (old.purchase_id, old.customer_id, old.cents)
         """,
     ),
+    db.step(
+      "index_statements",
+      """
+        create index reward_by_release on reward (customer_id, releases_at);
+        create index reward_reversed on reward (customer_id) where reversed_cents > 0
+        """,
+    ),
   ]
 }

@@ -92,3 +92,7 @@ pub fn refund(reference: Str, purchase_id: Int, cents: Int) -> Reply {
   body = json.object().put("reference", reference).put("amount_cents", cents).finish()
   admin().post("/purchases/{purchase_id}/refunds", body)
 }
+
+pub fn as_customer(name: Str, id: Int) -> TestClient {
+  with_token(name, admin().post("/customers/{id}/token", "").text_at("token"))
+}

@@ -15,6 +15,7 @@ import ./plans
 import ./purchases
 import ./refunds
 import ./staff
+import ./statements
 
 fn add_routes(edit router: http.Router<Text>) {
   staff.add_routes(edit router)
@@ -22,6 +23,7 @@ fn add_routes(edit router: http.Router<Text>) {
   plans.add_routes(edit router)
   purchases.add_routes(edit router)
   refunds.add_routes(edit router)
+  statements.add_routes(edit router)
   router.health("/healthz", () => true)
 }
 

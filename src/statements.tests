@@ -1,0 +1,96 @@
+import keys { KeyChecks }
+import server/scenarios { Reply, anonymous }
+import ./helpers {
+  add_chain, admin, buy, hire, refund, set_plan, skip_to, usual_terms, with_server,
+}
+import ./rewards { Terms }
+
+with scenarios
+with Keys, KeyChecks = helpers.fake_keys()
+
+fn anns(month: Str) -> Reply { admin().get("/customers/1/statements/{month}") }
+
+// Returns what's held, and what's released.
+fn balance(statement: Reply, name: Str) -> (Int, Int) {
+  (statement.int_at("{name}.held_cents"), statement.int_at("{name}.released_cents"))
+}
+
+fn lines(statement: Reply) -> List<Text> {
+  List.filled_by(statement.int_at("lines.items.size"), at => {
+    "{statement.text_at("lines.items.{at}.kind")} {statement.int_at("lines.items.{at}.cents")}"
+  })
+}
+
+test "a reward is held until the refund period that it was awarded under ends" {
+  with_server(() => {
+    set_plan()
+    _ = add_chain(["Ann", "Bo"])
+    ends = time.parse(buy("p1", 2).text_at("refund_period_ends_at")) else panic("it's a time")
+    set_plan(Terms { ..usual_terms, refund_days: 1 })
+
+    skip_to(time.format(ends - 2s))
+    expect balance(anns("2027-03"), "closing") == (500, 0)
+    expect balance(anns("2027-12"), "closing") == (500, 0)  // It doesn't look ahead.
+    skip_to(time.format(ends + 1s))
+    expect balance(anns("2027-03"), "closing") == (0, 500)
+    expect lines(anns("2027-03")) == ["awarded 500", "released 500"]
+  })
+}
+
+test "each month opens as the last one closed, and a late refund doesn't rewrite it" {
+  with_server(() => {
+    set_plan(Terms { ..usual_terms, refund_days: 40 })
+    _ = add_chain(["Ann", "Bo"])
+    _ = (buy("p1", 2), buy("p2", 2), refund("r1", 1, 2000), refund("r2", 2, 10_000))
+    march = anns("2027-03")
+    expect balance(march, "opening") == (0, 0) and balance(march, "closing") == (400, 0)
+    expect march.int_at("awarded_cents") == 1000 and march.int_at("reversed_cents") == 600
+
+    skip_to("2027-04-20T00:00:00Z")
+    _ = refund("r3", 1, 3000)
+    april = anns("2027-04")
+    expect lines(april) == ["released 400", "reversed_after_release 150"]
+    expect balance(april, "opening") == (400, 0) and balance(april, "closing") == (0, 250)
+    expect april.int_at("released_cents") == 400 and april.int_at("reversed_cents") == 150
+    expect anns("2027-03").body == march.body
+  })
+}
+
+test "lines come in pages, in the order that they happened" {
+  with_server(() => {
+    set_plan(Terms { ..usual_terms, refund_days: 0 })
+    _ = add_chain(["Ann", "Bo"])
+    _ = buy("p1", 2)
+    scenarios.move_clock(-1h)
+    _ = (refund("r1", 1, 2000), refund("r2", 1, 4000))
+    scenarios.move_clock(2h)
+
+    first = anns("2027-03?limit=3")
+    expect lines(first) == ["awarded 500", "released 500", "reversed_after_release 100"]
+    second = anns("2027-03?limit=3&after={first.text_at("lines.next")}")
+    expect lines(second) == ["reversed_after_release 200"]
+  })
+}
+
+test "any month has a statement, and nothing else does" {
+  with_server(() => {
+    _ = add_chain(["Ann"])
+    for month in ["0000-01", "9999-12"] { expect balance(anns(month), "closing") == (0, 0) }
+    expect anns("2027-13").status() == 404
+    expect admin().get("/customers/2/statements/2027-03").status() == 404
+  })
+}
+
+test "a statement is for its customer and billing staff" {
+  with_server(() => {
+    _ = add_chain(["Ann", "Bo"])
+    (ann, bo) = (helpers.as_customer("Ann", 1), helpers.as_customer("Bo", 2))
+    path = "/customers/1/statements/2027-03"
+    expect ann.get(path).status() == 200 and hire("Bea", "billing").get(path).status() == 200
+    expect bo.get(path).status() == 404 and hire("Max", "marketer").get(path).status() == 403
+    expect anonymous().get(path).status() == 401
+
+    _ = helpers.as_customer("Ann", 1)
+    expect ann.get(path).status() == 401  // A new token ends the last one.
+  })
+}
