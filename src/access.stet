@@ -30,7 +30,7 @@ table role_of(job: Job) -> Role {
 data StaffToken is Row { id: Int, role: Job }
 data CustomerToken is Row { id: Int }
 
-fn customer_name(id: Int) -> Text { "customer:{id}" }
+fn sign_in_id(customer_id: Int) -> Text { "customer:{customer_id}" }
 
 // The admin's token is a setting. Every other is stored, as its hash.
 pub fn sign_in(request: http.SignInRequest, admin_token: keys.Key) -> auth.SignIn<Text> {
@@ -49,7 +49,7 @@ pub fn sign_in(request: http.SignInRequest, admin_token: keys.Key) -> auth.SignI
 
     customer =
       Customers.whole().find_by_token<CustomerToken>("token_hash", hash) else return :unknown
-    :found(customer_name(customer.id), Int(Role.customer))
+    :found(sign_in_id(customer.id), Int(Role.customer))
   })
 }
 
@@ -96,7 +96,7 @@ pub AccountReader is verbs.Caller<Text> {
   checks = ["not a marketer", "not another customer"]
   fn admit(take by: SignedIn<Text>, given: InPath, edit tx: Tx) -> AccountReader {
     admit_only([:customer, :billing, :admin], by)
-    if by.role == Int(Role.customer) and by.id != customer_name(given.id) { fail error.not_found() }
+    if by.role == Int(Role.customer) and by.id != sign_in_id(given.id) { fail error.not_found() }
     customer_id =
       error.found(tx.one<Int>("select id from {Customers.rows()} where id = {given.id}"))
     AccountReader { customer_id }
@@ -125,6 +125,12 @@ pub Customers is row_ids.Table {
 
 pub fn customers(_: Billing) -> sql.Writable<Customers, sql.Everyone> { Customers.rows() }
 
+pub data CustomerName is Row { id: Int, name: Text }
+
+pub fn customer_names(_: Marketer) -> sql.Rows<CustomerName> {
+  "select id, name from {Customers.rows()}"
+}
+
 pub type Plans {}
 Plans is tables.Shared { name = "plan" }
 
@@ -141,6 +147,7 @@ pub Purchases is row_ids.Table {
 }
 
 pub fn purchases(_: Billing) -> sql.Writable<Purchases, sql.Everyone> { Purchases.rows() }
+pub fn purchases_to_report(_: Marketer) -> sql.Rows<Purchases> { Purchases.rows().read_only() }
 
 pub type Rewards {}
 Rewards is tables.Shared { name = "reward" }

@@ -166,5 +166,15 @@ pub Migrations is db.Schema {
         create index reward_reversed on reward (customer_id) where reversed_cents > 0
         """,
     ),
+    db.step(
+      "add_original_invitation",
+      """
+        alter table purchase
+          add original_inviter_id bigint references customer,
+          add original_invitee_id bigint references customer,
+          add check ((original_inviter_id is null) = (original_invitee_id is null));
+        create index purchase_by_time on purchase (posted_at)
+        """,
+    ),
   ]
 }

@@ -14,6 +14,7 @@ import ./database
 import ./plans
 import ./purchases
 import ./refunds
+import ./reports
 import ./staff
 import ./statements
 
@@ -24,6 +25,7 @@ fn add_routes(edit router: http.Router<Text>) {
   purchases.add_routes(edit router)
   refunds.add_routes(edit router)
   statements.add_routes(edit router)
+  reports.add_routes(edit router)
   router.health("/healthz", () => true)
 }
 

@@ -75,17 +75,30 @@ fn add_purchase(billing: Billing, edit tx: Tx, new: NewPurchase) -> Purchase {
   customers.must_exist(billing, edit tx, new.buyer_id)
   plan = plans.in_force(billing, edit tx)
   chain = customers.chain_above(billing, edit tx, new.buyer_id)
+  origin = original_invitation(new.buyer_id, chain)
   now = calendar.now(edit tx)
   purchase = row.required(tx.execute_one<Purchase>("""
     insert into {access.purchases(billing)}
-      (reference, buyer_id, amount_cents, plan_id, pool_cents, posted_at, refund_period_ends_at)
+      (reference, buyer_id, amount_cents, plan_id, pool_cents, posted_at, refund_period_ends_at,
+        original_inviter_id, original_invitee_id)
     values ({new.reference}, {new.buyer_id}, {new.amount_cents}, {plan.id},
-      {plan.terms.pool(new.amount_cents)}, {now}, {now + 24h * plan.terms.refund_days})
+      {plan.terms.pool(new.amount_cents)}, {now}, {now + 24h * plan.terms.refund_days},
+      {origin?.inviter_id}, {origin?.invitee_id})
     returning *
     """))
 
   award(billing, edit tx, purchase, plan.terms, chain)
   purchase
+}
+
+data Invitation { inviter_id: Int, invitee_id: Int }
+
+// Returns the top link of a buyer's chain, or none if nobody invited them. It's saved with the
+// purchase, so that moving a customer doesn't move their past revenue.
+fn original_invitation(buyer_id: Int, chain: [Referrer]) -> Invitation? {
+  inviter = try chain.last()
+  invitee_id = if chain.size == 1 { buyer_id } else { chain[chain.size - 2].id }
+  Invitation { inviter_id: inviter.id, invitee_id }
 }
 
 fn award(billing: Billing, edit tx: Tx, purchase: Purchase, terms: Terms, chain: [Referrer]) {
