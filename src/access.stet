@@ -173,14 +173,24 @@ Reversals is tables.Shared { name = "reversal" }
 
 pub fn reversals(_: Billing) -> sql.Writable<Reversals, sql.Everyone> { Reversals.rows() }
 
-pub data DatedReversal is Row { reward_id: Int, refund_id: Int, cents: Int, posted_at: Moment }
+pub data AccountReversal is Row {
+  reward_id: Int,
+  level: Int,
+  releases_at: Moment,
+  refund_id: Int,
+  cents: Int,
+  posted_at: Moment,
+}
 
-pub fn account_reversals(reader: AccountReader) -> sql.Rows<DatedReversal> {
+// `offset 0` and `limit 1` keep these as lookups by key. As plain joins they can be planned as a
+// scan for each reward, when a billing run has outgrown the tables' statistics.
+pub fn account_reversals(reader: AccountReader) -> sql.Rows<AccountReversal> {
   """
-    select reversal.reward_id, reversal.refund_id, reversal.cents, refund.posted_at
-    from {account_rewards(reader)}
-      join {Reversals.rows()} on reversal.reward_id = reward.id
-      join {Refunds.rows()} on refund.id = reversal.refund_id
+    select reward.id as reward_id, reward.level, reward.releases_at,
+      undone.refund_id, undone.cents, cause.posted_at
+    from {account_rewards(reader)},
+      lateral (select * from {Reversals.rows()} where reward_id = reward.id offset 0) undone,
+      lateral (select * from {Refunds.rows()} where id = undone.refund_id limit 1) cause
     where reward.reversed_cents > 0
     """
 }

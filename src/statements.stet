@@ -40,20 +40,20 @@ fn history(reader: AccountReader, now: Moment) -> sql.Rows<Line> {
     from {rewards}
 
     union all
-    select undone.posted_at,
-      case when undone.posted_at < reward.releases_at
-        then 'reversed_while_held' else 'reversed_after_release' end,
-      reward.id, undone.refund_id, reward.level, undone.cents, reward.releases_at
-    from {rewards} join {reversals} undone on undone.reward_id = reward.id
+    select posted_at,
+      case when posted_at < releases_at then 'reversed_while_held' else 'reversed_after_release' end,
+      reward_id, refund_id, level, cents, releases_at
+    from {reversals} undone
 
     union all
-    select reward.releases_at, 'released', reward.id, 0::bigint,
-      reward.level, reward.cents - coalesce(early.cents, 0), reward.releases_at
-    from {rewards} left join (
-      select reward.id, sum(undone.cents)::bigint as cents
-      from {rewards} join {reversals} undone on undone.reward_id = reward.id
-      where undone.posted_at < reward.releases_at group by reward.id) early on early.id = reward.id
-    where reward.releases_at <= {now} and reward.cents > coalesce(early.cents, 0)
+    select releases_at, 'released', reward_id, 0::bigint, level, sum(cents)::bigint, releases_at
+    from (
+      select id as reward_id, level, releases_at, cents from {rewards}
+      union all
+      select reward_id, level, releases_at, -cents from {reversals} undone
+      where posted_at < releases_at) held
+    where releases_at <= {now}
+    group by reward_id, level, releases_at having sum(cents) > 0
     """
 }
 
