@@ -30,8 +30,6 @@ table role_of(job: Job) -> Role {
 data StaffToken is Row { id: Int, role: Job }
 data CustomerToken is Row { id: Int }
 
-fn sign_in_id(customer_id: Int) -> Text { "customer:{customer_id}" }
-
 // The admin's token is a setting. Every other is stored, as its hash.
 pub fn sign_in(request: http.SignInRequest, admin_token: keys.Key) -> auth.SignIn<Text> {
   proof = auth.verify_key("ADMIN_TOKEN", request.bearer(), admin_token) catch e {
@@ -49,8 +47,13 @@ pub fn sign_in(request: http.SignInRequest, admin_token: keys.Key) -> auth.SignI
 
     customer =
       Customers.whole().find_by_token<CustomerToken>("token_hash", hash) else return :unknown
-    :found(sign_in_id(customer.id), Int(Role.customer))
+    :found("customer:{customer.id}", Int(Role.customer))
   })
+}
+
+// Returns none for staff.
+fn customer_id_of(caller: SignedIn<Text>) -> Int? {
+  (try caller.id.strip_prefix("customer:")).to_int()
 }
 
 fn admit_only(roles: [Role], caller: SignedIn<Text>) {
@@ -87,6 +90,15 @@ pub Marketer is verbs.Caller<Text> {
   }
 }
 
+pub check SignedInCustomer { pub id: Int }
+
+pub SignedInCustomer is verbs.Caller<Text> {
+  checks = ["a customer"]
+  fn admit(take by: SignedIn<Text>, _given: (), edit _tx: NoDatabase) -> SignedInCustomer {
+    SignedInCustomer { id: customer_id_of(by) else fail error.forbidden() }
+  }
+}
+
 // Someone who may see the rewards of the customer in the path: that customer, or billing staff.
 pub check AccountReader { pub customer_id: Int }
 
@@ -96,7 +108,7 @@ pub AccountReader is verbs.Caller<Text> {
   checks = ["not a marketer", "not another customer"]
   fn admit(take by: SignedIn<Text>, given: InPath, edit tx: Tx) -> AccountReader {
     admit_only([:customer, :billing, :admin], by)
-    if by.role == Int(Role.customer) and by.id != sign_in_id(given.id) { fail error.not_found() }
+    if by.role == Int(Role.customer) and customer_id_of(by) != given.id { fail error.not_found() }
     customer_id =
       error.found(tx.one<Int>("select id from {Customers.rows()} where id = {given.id}"))
     AccountReader { customer_id }
@@ -124,6 +136,10 @@ pub Customers is row_ids.Table {
 }
 
 pub fn customers(_: Billing) -> sql.Writable<Customers, sql.Everyone> { Customers.rows() }
+
+pub fn own_record(customer: SignedInCustomer) -> sql.Rows<Customers> {
+  Customers.rows().where("id = {customer.id}").read_only()
+}
 
 pub data CustomerName is Row { id: Int, name: Text }
 

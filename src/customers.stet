@@ -8,7 +8,7 @@ import server/http { Created }
 import server/row
 import server/row_ids { Id }
 import server/verbs { Verbs }
-import ./access { Billing, Customers }
+import ./access { Billing, Customers, SignedInCustomer }
 import ./inputs { Name, Paging }
 import ./rewards { Referrer }
 
@@ -19,6 +19,7 @@ pub fn add_routes(edit router: http.Router<Text>) {
   router.change("PUT /customers/:id/active", set_active)
   router.change("PUT /customers/:id/referrer", set_referrer)
   router.change("POST /customers/:id/token", replace_token, key: :ignored)
+  router.read("GET /me", show_self)
 }
 
 data Customer is Row { id: Id<Customers>, name: Text, referrer_id: Int?, is_active: Bool }
@@ -47,6 +48,10 @@ fn list_customers(billing: Billing, paging: Paging) -> Page<Customer> {
 
 fn show_customer(billing: Billing, id: Int) -> Customer {
   error.found(db.find<Customer>(access.customers(billing), id))
+}
+
+fn show_self(customer: SignedInCustomer) -> Customer {
+  error.found(db.one<Customer>("select * from {access.own_record(customer)}"))
 }
 
 data Activity is Json { is_active: Bool }

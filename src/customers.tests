@@ -63,3 +63,11 @@ test "changes that would only make a loop together can't all be saved" {
     expect statuses.sorted() == [200, 200, 409]
   })
 }
+
+test "a customer's token tells them their own id" {
+  with_server(() => {
+    _ = add_chain(["Ann", "Bo"])
+    expect helpers.as_customer("Bo", 2).get("/me").body == admin().get("/customers/2").body
+    expect hire("Bea", "billing").get("/me").status() == 403  // Her id as staff is also Ann's.
+  })
+}
