@@ -90,7 +90,7 @@ pub Marketer is verbs.Caller<Text> {
   }
 }
 
-pub check SignedInCustomer { pub id: Int }
+pub check SignedInCustomer { pub readonly id: Int }
 
 pub SignedInCustomer is verbs.Caller<Text> {
   checks = ["a customer"]
@@ -100,7 +100,7 @@ pub SignedInCustomer is verbs.Caller<Text> {
 }
 
 // Someone who may see the rewards of the customer in the path: that customer, or billing staff.
-pub check AccountReader { pub customer_id: Int }
+pub check AccountReader { pub readonly customer_id: Int }
 
 data InPath { id: Int }
 
