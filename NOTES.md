@@ -19,3 +19,17 @@ SPEC.md doesn't settle these. Each has the answer that the program gives today.
 5. No reward is released before its purchase's refund period ends.
 6. A purchase or a refund counts once, however often it's sent.
 7. A customer sees only their own rewards. Only billing staff post money, and only marketers set rates, apart from the admin, who can do both.
+
+## Other rules
+- There's one currency. An amount is at most 100,000,000,000 cents, a refund period at most 3,650 days, and a name or a reference at most 200 characters.
+- Days and months are in UTC.
+- A purchase or a refund is dated when it's posted, and can't be backdated. A purchase uses the plan, the chain and the active customers of that moment.
+- A purchase is refused with 409 until there's a plan. To pause rewards, set a plan whose `pool_bps` is 0.
+- The cents that rounding leaves in a pool, and the shares of levels that nobody fills, stay with the business. A reward of 0 cents isn't recorded.
+- The cap is that of the plan in force, and counts all that the customer has earned that month under any plan. Lowering it takes nothing back.
+- A new plan doesn't change when earlier rewards are released.
+- An inactive customer keeps the rewards that they have, and can still read statements. Their own purchases still reward those above them.
+- Changing a customer's referrer moves everyone below them too, for later purchases only.
+- A statement doesn't say who bought or for how much, and shows nothing that hasn't happened yet. A reversal is in the month of its refund.
+- The report leaves out purchases by customers whom nobody invited. Ties go to the invitation with more pending revenue.
+- No customer, purchase, refund or plan can be deleted.
