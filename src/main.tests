@@ -88,5 +88,5 @@ test "each route keeps customers apart" {
 
 test "no request breaks a rule or gets a 500" (seed: request_search.Seed) {
   set_time_limit(5m)
-  request_search.run(with_server, seed, set_up_customer)
+  request_search.run(with_server, seed, set_up_customer, requests: 250)
 }
