@@ -176,5 +176,29 @@ pub Migrations is db.Schema {
         create index purchase_by_time on purchase (posted_at)
         """,
     ),
+    // What has been saved is history. Only the running totals of refunds and reversals may change.
+    db_rules.on_update("plan_is_final", "plan", "false"),
+    db_rules.on_update(
+      "purchase_stays_as_posted",
+      "purchase",
+      """
+        (new.id, new.reference, new.buyer_id, new.amount_cents, new.plan_id, new.pool_cents,
+          new.posted_at, new.refund_period_ends_at, new.original_inviter_id, new.original_invitee_id)
+        is not distinct from
+        (old.id, old.reference, old.buyer_id, old.amount_cents, old.plan_id, old.pool_cents,
+          old.posted_at, old.refund_period_ends_at, old.original_inviter_id, old.original_invitee_id)
+        """,
+    ),
+    db_rules.on_update("reward_keeps_level", "reward", "(new.id, new.level) = (old.id, old.level)"),
+    db_rules.on_update("refund_is_final", "refund", "false"),
+    db_rules.on_update("reversal_is_final", "reversal", "false"),
+    db_rules.on_delete("plan_is_kept", "plan", "false"),
+    db_rules.on_delete("customer_is_kept", "customer", "false"),
+    db_rules.on_delete("purchase_is_kept", "purchase", "false"),
+    db_rules.on_delete("reward_is_kept", "reward", "false"),
+    db_rules.on_delete("refund_is_kept", "refund", "false"),
+    db_rules.on_delete("reversal_is_kept", "reversal", "false"),
+    // `never_own_referrer` only looks at a changed referrer, and a changed id can make a loop too.
+    db_rules.on_update("customer_keeps_id", "customer", "new.id = old.id"),
   ]
 }

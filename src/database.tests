@@ -7,20 +7,29 @@ import ./helpers { with_server }
 with scenarios
 with Keys, KeyChecks = helpers.fake_keys()
 
-// Sends a statement as another program could, and expects the rule to refuse it.
-fn expect_refused(rule: Str, statement: Sql) {
+// Sends a statement as another program could.
+fn send(statement: Sql) {
   with db.Pool = db.new_pool(), db.Db = test_db.of_scene() {
-    expect db.transaction(tx => tx.execute(db.unchecked(statement))) fails e
-      and "{e}".contains(rule)
+    db.transaction(tx => tx.execute(db.unchecked(statement)))
   }
 }
 
-test "the database refuses a write that breaks a rule, whoever sends it" {
+fn expect_refused(rule: Str, statement: Sql) {
+  expect send(statement) fails e and "{e}".contains(rule)
+}
+
+// Cy's purchase gave 500 cents to Bo and 300 to Ann, and half of it has been refunded.
+fn with_refunded_purchase(scene: fn()) {
   with_server(() => {
     helpers.set_plan()
     _ = helpers.add_chain(["Ann", "Bo", "Cy"])
     _ = (helpers.buy("p1", 3), helpers.refund("r1", 1, 5000))
+    scene()
+  })
+}
 
+test "the database refuses a write that breaks a rule, whoever sends it" {
+  with_refunded_purchase(() => {
     expect_refused("rewards_fit_pool", "update purchase set pool_cents = 799")
     expect_refused("held_for_refund_period", "update reward set releases_at = awarded_at")
     expect_refused("reward_stays_as_awarded", "update reward set customer_id = 3 where level = 1")
@@ -32,5 +41,62 @@ test "the database refuses a write that breaks a rule, whoever sends it" {
       "referrer_comes_first",
       "insert into customer (id, name, referrer_id) values (4, 'Di', 5), (5, 'Ed', 4)",
     )
+  })
+}
+
+// Each of these leaves all the totals in agreement.
+test "what has been saved can't be rewritten" {
+  with_refunded_purchase(() => {
+    expect_refused("plan_is_final", "update plan set monthly_cap_cents = 1")
+    expect_refused("purchase_stays_as_posted", "update purchase set pool_cents = 9000")
+    expect_refused("purchase_stays_as_posted", "update purchase set buyer_id = 2")
+    expect_refused("purchase_stays_as_posted", "update purchase set reference = 'free again'")
+    expect_refused("purchase_stays_as_posted", "update purchase set original_inviter_id = 3")
+    expect_refused(
+      "purchase_stays_as_posted",
+      """
+        with early as (update reward set releases_at = awarded_at)
+        update purchase set refund_period_ends_at = posted_at
+        """,
+    )
+    expect_refused("reward_keeps_level", "update reward set level = level + 5")
+    expect_refused("refund_is_final", "update refund set reference = 'free again'")
+    expect_refused("reversal_is_final", "update reversal set refund_id = refund_id")
+  })
+}
+
+test "what has been saved can't be deleted" {
+  with_refunded_purchase(() => {
+    _ = (helpers.buy("p2", 3), helpers.buy("p3", 1), helpers.enroll("Di"), helpers.set_plan())
+    expect_refused("reward_is_kept", "delete from reward where purchase_id = 2")
+    expect_refused("purchase_is_kept", "delete from purchase where id = 3")
+    expect_refused("plan_is_kept", "delete from plan where id = 2")
+    expect_refused("customer_is_kept", "delete from customer where id = 4")
+    expect_refused(
+      "reversal_is_kept",
+      """
+        with removed as (delete from reversal returning *)
+        insert into reversal select * from removed
+        """,
+    )
+    expect_refused(
+      "refund_is_kept",
+      """
+        with unrefunded as (update purchase set refunded_cents = 0),
+          restored as (update reward set reversed_cents = 0),
+          unreversed as (delete from reversal)
+        delete from refund
+        """,
+    )
+    expect send("truncate plan cascade") fails e and e.code == "55000"
+  })
+}
+
+test "a change of ids can't make a customer their own referrer" {
+  with_server(() => {
+    _ = helpers.add_chain(["Ann", "Bo"])
+
+    // Ann's id becomes 0, and Bo takes the id that he has as his referrer.
+    expect_refused("customer_keeps_id", "update customer set id = id - 1")
   })
 }
