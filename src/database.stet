@@ -2,6 +2,7 @@
 import server/db
 import server/db_rules
 import server/idempotency_sql
+import ./award_rules
 
 pub type Migrations {}
 
@@ -200,5 +201,7 @@ pub Migrations is db.Schema {
     db_rules.on_delete("reversal_is_kept", "reversal", "false"),
     // `never_own_referrer` only looks at a changed referrer, and a changed id can make a loop too.
     db_rules.on_update("customer_keeps_id", "customer", "new.id = old.id"),
+    award_rules.create_check_rule,
+    award_rules.check_new_purchase,
   ]
 }

@@ -53,7 +53,9 @@ with running() as server:
     rest = timed(201, "POST", path, {"reference": "r2", "amount_cents": MAX_CENTS - 1})
     assert [a["cents"] + b["cents"] for a, b in zip(first["reversals"], rest["reversals"])] == awarded
 
-    # Customer 1 earned a cent from each of many purchases, and one in ten was refunded.
+    # Customer 1 earned a cent from each of many purchases, and one in ten was refunded. They're in the
+    # past, so they're loaded without the check that a new purchase gets.
+    sql("alter table purchase disable trigger check_new_purchase")
     sql(f"""
         insert into purchase (reference, buyer_id, amount_cents, refunded_cents, plan_id, pool_cents,
             posted_at, refund_period_ends_at, original_inviter_id, original_invitee_id)
@@ -69,6 +71,7 @@ with running() as server:
         insert into reversal (refund_id, reward_id, cents)
         select refund.id, reward.id, 1 from refund join reward using (purchase_id)
         where refund.reference like 'old%'""")
+    sql("alter table purchase enable trigger check_new_purchase")
 
     statement = timed(200, "GET", "/customers/1/statements/2020-01")
     assert statement["closing"] == {"held_cents": 0, "released_cents": PURCHASES * 9 // 10}
