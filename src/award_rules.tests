@@ -1,5 +1,6 @@
 // These write to the database as another program could, or as a server with a bug would.
 import keys { KeyChecks }
+import sql
 import server/db { Tx }
 import server/scenarios
 import server/test_db
@@ -9,7 +10,9 @@ import ./rewards { Terms }
 with scenarios
 with Keys, KeyChecks = helpers.fake_keys()
 
-// By default, it's what the server would save under the usual terms.
+data Award { customer_id: Int, level: Int, cents: Int }
+
+// By default, it's a purchase by Di that fits the usual terms.
 data Sale {
   buyer_id: Int = 4,
   cents: Int = 10_000,
@@ -17,6 +20,7 @@ data Sale {
   pool_cents: Int = 1000,
   age: Duration = 0s,
   period: Duration = 24h * 30,
+  awards: List<Award> = [],
 }
 
 fn add(edit tx: Tx, sale: Sale) {
@@ -27,15 +31,41 @@ fn add(edit tx: Tx, sale: Sale) {
       {sale.plan_id}, {sale.pool_cents}, now() - {sale.age}::interval,
       now() - {sale.age}::interval + {sale.period}::interval)
     """)
+  for award in sale.awards { add_to_last_purchase(edit tx, award) }
 }
 
-fn save(sale: Sale) {
+fn add_to_last_purchase(edit tx: Tx, award: Award) {
+  tx.execute("""
+    insert into reward (purchase_id, customer_id, level, cents, awarded_at, releases_at)
+    select id, {award.customer_id}, {award.level}, {award.cents}, posted_at, refund_period_ends_at
+    from purchase order by id desc limit 1
+    """)
+}
+
+// Takes each reward's customer, level and cents.
+fn awarding(awards: [(Int, Int, Int)]) -> Sale {
+  Sale { awards: awards.map(((customer_id, level, cents)) => Award { customer_id, level, cents }) }
+}
+
+// `setting` is sent first, in the same transaction.
+fn save(sale: Sale, setting: Sql? = none) {
   with db.Pool = db.new_pool(), db.Db = test_db.of_scene() {
-    db.transaction(tx => add(edit tx, sale))
+    db.transaction(tx => {
+      if setting is some(statement) { tx.execute(db.unchecked(statement)) }
+      add(edit tx, sale)
+    })
   }
 }
 
-fn expect_refused(rule: Str, sale: Sale) { expect save(sale) fails e and "{e}".contains(rule) }
+fn save_later(award: Award) {
+  with db.Pool = db.new_pool(), db.Db = test_db.of_scene() {
+    db.transaction(tx => add_to_last_purchase(edit tx, award))
+  }
+}
+
+fn expect_refused(rule: Str, sale: Sale, setting: Sql? = none) {
+  expect save(sale, setting) fails e and "{e}".contains(rule)
+}
 
 fn with_chain(terms: Terms, scene: fn()) {
   with_server(() => {
@@ -71,5 +101,62 @@ test "a saved purchase can't name a plan that has been replaced" {
     set_plan(Terms { ..usual_terms, pool_bps: 0 })
     expect_refused("plan_is_in_force", Sale {})
     save(Sale { plan_id: 2, pool_cents: 0 })
+  })
+}
+
+test "a saved reward goes to the active customer at its level, and to nobody else" {
+  with_chain(usual_terms, () => {
+    stranger = helpers.enroll("Ed", 4)
+    expect_refused("buyer_earns_nothing", awarding([(4, 1, 500)]))
+    expect_refused("earner_is_at_level", awarding([(stranger, 1, 500)]))
+    expect_refused("earner_is_at_level", awarding([(2, 1, 500)]))
+    expect_refused("earner_is_at_level", awarding([(3, 1, 500), (1, 2, 300)]))
+    expect_refused("earner_is_at_level", awarding([(3, 0, 500)]))
+    save(awarding([(3, 1, 500), (2, 2, 300), (1, 3, 200)]))
+    save(awarding([(3, 1, 500), (1, 3, 200)]))  // as when a cap has stopped the second level
+
+    helpers.set_active(3, false)
+    expect_refused("earner_is_active", awarding([(3, 1, 500)]))
+    expect_refused("earner_is_at_level", awarding([(2, 2, 300)]))
+    save(awarding([(2, 1, 500), (1, 2, 300)]))
+  })
+}
+
+test "a saved reward is at most its level's share, and comes with its purchase" {
+  with_chain(Terms { ..usual_terms, level_bps: [5000, 3000] }, () => {
+    expect_refused("reward_fits_share", awarding([(3, 1, 501)]))
+    expect_refused("reward_fits_share", awarding([(1, 3, 1)]))
+    save(awarding([(3, 1, 500)]))
+
+    late = Award { customer_id: 2, level: 2, cents: 300 }
+    expect save_later(late) fails e and "{e}".contains("reward_comes_with_purchase")
+  })
+}
+
+test "a saved reward can fill its customer's cap, and can't pass it" {
+  with_chain(Terms { ..usual_terms, monthly_cap_cents: 700 }, () => {
+    _ = helpers.buy("p1", 4)
+    expect_refused("reward_fits_cap", awarding([(3, 1, 201)]))
+    save(awarding([(3, 1, 200)]))
+
+    _ = helpers.refund("r1", 1, 1000)
+    expect_refused("reward_fits_cap", awarding([(3, 1, 51)]))
+    save(awarding([(3, 1, 50)]))
+
+    // It's already April where this writer is, but the month goes by UTC.
+    helpers.skip_to("2027-03-31T23:59:00Z")
+    expect_refused("reward_fits_cap", awarding([(3, 1, 1)]), "set local time zone 'Asia/Tokyo'")
+
+    helpers.skip_to("2027-04-01T00:00:00Z")
+    save(awarding([(3, 1, 500)]))
+  })
+}
+
+test "a reward can't be saved at a level of isolation that could race past a cap" {
+  with_chain(usual_terms, () => {
+    with db.Pool = db.new_pool(), db.Db = test_db.of_scene() {
+      expect db.read_committed(tx => add(edit tx, awarding([(3, 1, 500)]))) fails e
+        and "{e}".contains("awards_are_serializable")
+    }
   })
 }

@@ -203,5 +203,6 @@ pub Migrations is db.Schema {
     db_rules.on_update("customer_keeps_id", "customer", "new.id = old.id"),
     award_rules.create_check_rule,
     award_rules.check_new_purchase,
+    award_rules.check_new_reward,
   ]
 }

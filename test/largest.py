@@ -18,6 +18,11 @@ def sql(statement):
     subprocess.run(command, check=True)
 
 
+def switch_award_checks(verb):
+    for table in ["purchase", "reward"]:
+        sql(f"alter table {table} {verb} trigger check_new_{table}")
+
+
 def timed(status, method, path, body=None):
     started = time.monotonic()
     got, reply = server.send(method, path, body)
@@ -54,8 +59,8 @@ with running() as server:
     assert [a["cents"] + b["cents"] for a, b in zip(first["reversals"], rest["reversals"])] == awarded
 
     # Customer 1 earned a cent from each of many purchases, and one in ten was refunded. They're in the
-    # past, so they're loaded without the check that a new purchase gets.
-    sql("alter table purchase disable trigger check_new_purchase")
+    # past, so they're loaded without the checks that a new purchase and its rewards get.
+    switch_award_checks("disable")
     sql(f"""
         insert into purchase (reference, buyer_id, amount_cents, refunded_cents, plan_id, pool_cents,
             posted_at, refund_period_ends_at, original_inviter_id, original_invitee_id)
@@ -71,7 +76,7 @@ with running() as server:
         insert into reversal (refund_id, reward_id, cents)
         select refund.id, reward.id, 1 from refund join reward using (purchase_id)
         where refund.reference like 'old%'""")
-    sql("alter table purchase enable trigger check_new_purchase")
+    switch_award_checks("enable")
 
     statement = timed(200, "GET", "/customers/1/statements/2020-01")
     assert statement["closing"] == {"held_cents": 0, "released_cents": PURCHASES * 9 // 10}
@@ -79,3 +84,8 @@ with running() as server:
     assert timed(200, "GET", "/reports/invitations")["items"][0]["lasting_cents"] == 100
     assert len(timed(200, "GET", "/customers")["items"]) == 200
     timed(201, "POST", "/purchases", {"reference": "last", "buyer_id": 2, "amount_cents": 1000})
+
+    # The nearest active customers are now at the far end of the chain.
+    sql("update customer set is_active = false where id > 200")
+    far = timed(201, "POST", "/purchases", {"reference": "far", "buyer_id": DEPTH, "amount_cents": 10_000})
+    assert [reward["customer_id"] for reward in far["rewards"]] == list(range(200, 60, -1))
