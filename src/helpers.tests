@@ -19,6 +19,31 @@ pub fn fake_keys() -> FakeKeys {
 
 pub fn with_server(scene: fn()) { test_db.run(main.main, database.Migrations.steps, scene) }
 
+// A scene's clock moves a little during each call, so it can't hit an exact moment. Here the
+// database's `now()`, which is the server's only clock, stands still until `set_clock` moves it.
+pub fn with_stopped_clock(scene: fn()) {
+  test_db.run(
+    main.main,
+    database.Migrations.steps,
+    settings: ["DATABASE_URL={test_db.url}&options=-c%20search_path%3Dpublic,pg_catalog"],
+    inserts: [
+      "create table stopped_clock as select timestamptz '2027-03-01T09:00:00Z' as moment",
+      "create function public.now() returns timestamptz stable return (table stopped_clock)",
+    ],
+    scene,
+  )
+}
+
+pub fn set_clock(to: Moment) {
+  with db.Pool = db.new_pool(), db.Db = test_db.of_scene() {
+    expect db.execute("update stopped_clock set moment = {to}") == 1
+  }
+}
+
+pub fn moment(timestamp: Str) -> Moment {
+  time.parse(timestamp) else panic("that's not a timestamp")
+}
+
 pub fn with_token(name: Str, token: Str) -> TestClient {
   as_user(name).with_header("authorization", "Bearer {token}")
 }
@@ -84,8 +109,7 @@ pub fn shares(reply: Reply, list: Str = "rewards") -> List<(Int, Int)> {
 
 // Sets the clock forward to a time such as "2027-04-01T00:00:00Z".
 pub fn skip_to(timestamp: Str) {
-  moment = time.parse(timestamp) else panic("that's not a timestamp")
-  scenarios.move_clock(moment - Moment.from_ms(scenarios.checkpoint().at))
+  scenarios.move_clock(moment(timestamp) - Moment.from_ms(scenarios.checkpoint().at))
 }
 
 pub fn refund(reference: Str, purchase_id: Int, cents: Int) -> Reply {

@@ -1,6 +1,9 @@
 import keys { KeyChecks }
 import server/scenarios { Reply }
-import ./helpers { add_chain, admin, buy, enroll, hire, refund, set_plan, skip_to, with_server }
+import ./helpers {
+  add_chain, admin, buy, enroll, hire, moment, refund, set_clock, set_plan, skip_to, with_server,
+  with_stopped_clock,
+}
 
 with scenarios
 with Keys, KeyChecks = helpers.fake_keys()
@@ -38,6 +41,35 @@ test "invitations rank by the revenue that outlasted its refund period" {
     expect ranking(report("from=2027-04-01")) == ["Ann>Gus [0, 70000, 0]"]
     expect report("from=0000-01-01&to=9999-12-31").int_at("items.size") == 2
     expect report("from=2027-04-02&to=2027-04-01").status() == 400
+  })
+}
+
+test "revenue is lasting from the very moment that its refund period ends" {
+  with_stopped_clock(() => {
+    set_plan()
+    _ = add_chain(["Ann", "Bo"])
+    ends = moment(buy("p1", 2).text_at("refund_period_ends_at"))
+    set_clock(ends - 1us)
+    _ = refund("r1", 1, 2000)
+    expect ranking(report()) == ["Ann>Bo [0, 8000, 2000]"]
+    set_clock(ends)
+    expect ranking(report()) == ["Ann>Bo [8000, 0, 2000]"]
+    _ = refund("r2", 1, 3000)
+    expect ranking(report()) == ["Ann>Bo [5000, 0, 5000]"]
+  })
+}
+
+test "the report's dates take in whole days, and not a moment more" {
+  with_stopped_clock(() => {
+    set_plan()
+    _ = add_chain(["Ann", "Bo"])
+    start = moment("2027-03-10T00:00:00Z")
+    for (after, cents) in [(-1us, 1), (0s, 10), (24h - 1us, 100), (24h, 1000)] {
+      set_clock(start + after)
+      _ = buy("p{cents}", 2, cents)
+    }
+
+    expect ranking(report("from=2027-03-10&to=2027-03-10")) == ["Ann>Bo [0, 110, 0]"]
   })
 }
 

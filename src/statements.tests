@@ -1,7 +1,8 @@
 import keys { KeyChecks }
 import server/scenarios { Reply, anonymous }
 import ./helpers {
-  add_chain, admin, buy, hire, refund, set_plan, skip_to, usual_terms, with_server,
+  add_chain, admin, buy, hire, moment, refund, set_clock, set_plan, skip_to, usual_terms,
+  with_server, with_stopped_clock,
 }
 import ./rewards { Terms }
 
@@ -34,6 +35,44 @@ test "a reward is held until the refund period that it was awarded under ends" {
     skip_to(time.format(ends + 1s))
     expect balance(anns("2027-03"), "closing") == (0, 500)
     expect lines(anns("2027-03")) == ["awarded 500", "released 500"]
+  })
+}
+
+test "a reward is released at the very moment that its refund period ends" {
+  with_stopped_clock(() => {
+    set_plan()
+    _ = add_chain(["Ann", "Bo"])
+    ends = moment("2027-03-31T09:00:00Z")
+    expect moment(buy("p1", 2).text_at("refund_period_ends_at")) == ends
+
+    set_clock(ends - 1us)
+    _ = refund("r1", 1, 2000)
+    expect lines(anns("2027-03")) == ["awarded 500", "reversed_while_held 100"]
+    expect balance(anns("2027-03"), "closing") == (400, 0)
+
+    set_clock(ends)
+    expect balance(anns("2027-03"), "closing") == (0, 400)
+    _ = refund("r2", 1, 3000)
+    expect lines(anns("2027-03"))[2..] == ["released 400", "reversed_after_release 150"]
+    expect balance(anns("2027-03"), "closing") == (0, 250)
+  })
+}
+
+test "what happens at midnight on the first is in the new month" {
+  with_stopped_clock(() => {
+    set_plan(Terms { ..usual_terms, monthly_cap_cents: 700, refund_days: 31 })
+    _ = add_chain(["Ann", "Bo"])
+    set_clock(moment("2027-03-01T00:00:00Z"))
+    _ = buy("p1", 2)
+    set_clock(moment("2027-04-01T00:00:00Z") - 1us)
+    _ = buy("p2", 2)
+    set_clock(moment("2027-04-01T00:00:00Z"))
+    _ = (buy("p3", 2), buy("p4", 2), refund("r1", 2, 5000))
+
+    (march, april) = (anns("2027-03"), anns("2027-04"))
+    expect lines(anns("2027-02")).is_empty() and lines(march) == ["awarded 500", "awarded 200"]
+    expect lines(april) == ["awarded 500", "awarded 200", "released 500", "reversed_while_held 100"]
+    expect balance(march, "closing") == (700, 0) and balance(april, "opening") == (700, 0)
   })
 }
 
