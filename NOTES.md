@@ -31,5 +31,6 @@ SPEC.md doesn't settle these. Each has the answer that the program gives today.
 - An inactive customer keeps the rewards that they have, and can still read statements. Their own purchases still reward those above them.
 - Changing a customer's referrer moves everyone below them too, for later purchases only.
 - A statement doesn't say who bought or for how much, and shows nothing that hasn't happened yet. A reversal is in the month of its refund.
+- A statement's `reward_id` counts that customer's own rewards from 1. Billing staff see it as the reward's `number` in a purchase.
 - The report leaves out purchases by customers whom nobody invited. Ties go to the invitation with more pending revenue.
 - No customer, purchase, refund or plan can be deleted.

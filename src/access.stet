@@ -170,8 +170,22 @@ Rewards is tables.Shared { name = "reward" }
 
 pub fn rewards(_: Billing) -> sql.Writable<Rewards, sql.Everyone> { Rewards.rows() }
 
-pub fn account_rewards(reader: AccountReader) -> sql.Rows<Rewards> {
+// All that a customer may know of a reward. It leaves out the purchase, and any id that counts
+// other customers' rows. So `reward_id` is the reward's number among the customer's own.
+pub data AccountReward is Row {
+  reward_id: Int,
+  level: Int,
+  cents: Int,
+  awarded_at: Moment,
+  releases_at: Moment,
+}
+
+fn own_rewards(reader: AccountReader) -> sql.Rows<Rewards> {
   Rewards.rows().where("customer_id = {reader.customer_id}").read_only()
+}
+
+pub fn account_rewards(reader: AccountReader) -> sql.Rows<AccountReward> {
+  "select number as reward_id, level, cents, awarded_at, releases_at from {own_rewards(reader)}"
 }
 
 pub type Refunds {}
@@ -189,11 +203,12 @@ Reversals is tables.Shared { name = "reversal" }
 
 pub fn reversals(_: Billing) -> sql.Writable<Reversals, sql.Everyone> { Reversals.rows() }
 
+// Like an AccountReward. Its `number` counts the reversals of that one reward.
 pub data AccountReversal is Row {
   reward_id: Int,
   level: Int,
   releases_at: Moment,
-  refund_id: Int,
+  number: Int,
   cents: Int,
   posted_at: Moment,
 }
@@ -202,10 +217,12 @@ pub data AccountReversal is Row {
 // scan for each reward, when a billing run has outgrown the tables' statistics.
 pub fn account_reversals(reader: AccountReader) -> sql.Rows<AccountReversal> {
   """
-    select reward.id as reward_id, reward.level, reward.releases_at,
-      undone.refund_id, undone.cents, cause.posted_at
-    from {account_rewards(reader)},
-      lateral (select * from {Reversals.rows()} where reward_id = reward.id offset 0) undone,
+    select reward.number as reward_id, reward.level, reward.releases_at,
+      undone.number, undone.cents, cause.posted_at
+    from {own_rewards(reader)},
+      lateral (
+        select *, row_number() over (order by refund_id) as number
+        from {Reversals.rows()} where reward_id = reward.id offset 0) undone,
       lateral (select * from {Refunds.rows()} where id = undone.refund_id limit 1) cause
     where reward.reversed_cents > 0
     """

@@ -204,5 +204,32 @@ pub Migrations is db.Schema {
     award_rules.create_check_rule,
     award_rules.check_new_purchase,
     award_rules.check_new_reward,
+    // A reward's id counts everyone's rewards, so statements show this number, which counts only
+    // its customer's. A trigger sets it, so that an older build's rewards get one too.
+    db.step(
+      "number_rewards",
+      """
+        alter table reward add number bigint, disable trigger user;
+        update reward set number = counted.number
+        from (select id, row_number() over (partition by customer_id order by id) as number
+          from reward) counted
+        where counted.id = reward.id;
+        alter table reward alter number set not null, add unique (customer_id, number),
+          enable trigger user;
+
+        create function number_reward() returns trigger language plpgsql as $$
+        begin
+          new.number := 1 + coalesce(
+            (select number from reward where customer_id = new.customer_id
+              order by number desc limit 1),
+            0);
+          return new;
+        end $$;
+
+        create trigger number_reward before insert on reward
+          for each row execute function number_reward()
+        """,
+    ),
+    db_rules.on_update("reward_keeps_number", "reward", "new.number = old.number"),
   ]
 }

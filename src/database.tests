@@ -2,7 +2,9 @@ import keys { KeyChecks }
 import sql
 import server/scenarios
 import server/test_db
+import ./database
 import ./helpers { with_server }
+import ./main
 
 with scenarios
 with Keys, KeyChecks = helpers.fake_keys()
@@ -60,6 +62,7 @@ test "what has been saved can't be rewritten" {
         """,
     )
     expect_refused("reward_keeps_level", "update reward set level = level + 5")
+    expect_refused("reward_keeps_number", "update reward set number = 7")
     expect_refused("refund_is_final", "update refund set reference = 'free again'")
     expect_refused("reversal_is_final", "update reversal set refund_id = refund_id")
   })
@@ -98,5 +101,30 @@ test "a change of ids can't make a customer their own referrer" {
 
     // Ann's id becomes 0, and Bo takes the id that he has as his referrer.
     expect_refused("customer_keeps_id", "update customer set id = id - 1")
+  })
+}
+
+test "rewards from before they were numbered get their numbers, and new ones follow on" {
+  first_release = database.Migrations.steps[..17]
+  inserts: List<Sql> = [
+    "insert into customer (name, referrer_id) values ('Ann', null), ('Bo', 1), ('Cy', 2)",
+    "insert into plan values (1, 1000, 5000, array[5000, 3000], 10000, 0)",
+    """
+      with sale as (
+        insert into purchase
+          (reference, buyer_id, amount_cents, plan_id, pool_cents, posted_at, refund_period_ends_at)
+        values ('a', 3, 100, 1, 10, now(), now()), ('b', 3, 100, 1, 10, now(), now()) returning id)
+      insert into reward (purchase_id, customer_id, level, cents, awarded_at, releases_at)
+      select id, 3 - level, level, 1, now(), now() from sale, generate_series(1, 2) level
+      order by id, level
+      """,
+  ]
+
+  test_db.run(main.main, first_release, inserts: inserts, () => {
+    expect helpers.buy("c", 2).int_at("rewards.0.number") == 3
+    expect test_db.rows(
+      "select string_agg(customer_id || ':' || number, ' ' order by id) from reward"
+    ) == [[some("2:1 1:1 2:2 1:2 1:3")]]
+    expect_refused("reward_keeps_level", "update reward set level = 9")  // The rules are on again.
   })
 }

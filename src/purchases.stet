@@ -36,6 +36,7 @@ pub data Purchase is Json, Row {
 pub data Reward is Json, Row {
   id: Int,
   customer_id: Int,
+  number: Int,  // what its customer's statements call it
   level: Int,
   cents: Cents,
   reversed_cents: Cents,

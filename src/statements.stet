@@ -23,32 +23,32 @@ data Line is Row {
   at: Moment,
   kind: Kind,
   reward_id: Int,
-  refund_id: Int = 0,  // This only makes the order unique, and is 0 unless the line is a reversal.
+  reversal: Int = 0,  // This only makes the order unique, and is 0 unless the line is a reversal.
   level: Int,
   cents: Int,
   releases_at: Moment,
 }
 
-Line is Json { skip refund_id }
+Line is Json { skip reversal }
 
 // All that has happened to a customer's rewards by `now`.
 fn history(reader: AccountReader, now: Moment) -> sql.Rows<Line> {
   (rewards, reversals) = (access.account_rewards(reader), access.account_reversals(reader))
   """
-    select awarded_at as at, 'awarded' as kind, id as reward_id, 0::bigint as refund_id,
+    select awarded_at as at, 'awarded' as kind, reward_id, 0::bigint as reversal,
       level, cents, releases_at
-    from {rewards}
+    from {rewards} reward
 
     union all
     select posted_at,
       case when posted_at < releases_at then 'reversed_while_held' else 'reversed_after_release' end,
-      reward_id, refund_id, level, cents, releases_at
+      reward_id, number, level, cents, releases_at
     from {reversals} undone
 
     union all
     select releases_at, 'released', reward_id, 0::bigint, level, sum(cents)::bigint, releases_at
     from (
-      select id as reward_id, level, releases_at, cents from {rewards}
+      select reward_id, level, releases_at, cents from {rewards} reward
       union all
       select reward_id, level, releases_at, -cents from {reversals} undone
       where posted_at < releases_at) held
@@ -113,7 +113,7 @@ fn show_statement(
     closing,
     lines: tx.page<Line>(
       so_far.where("at >= {period.start}"),
-      "at, kind, reward_id, refund_id",
+      "at, kind, reward_id, reversal",
       paging.page(),
     ),
   }
