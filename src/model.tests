@@ -1,9 +1,10 @@
 // Runs random histories on the real server and on a plain model, and compares every answer. The
 // model is written from SPEC.md and NOTES.md, and calls none of the server's code.
+import json { Json }
 import keys { KeyChecks }
-import time
-import server/scenarios
-import ./helpers { admin, shares, with_server }
+import time { Date, YearMonth }
+import server/scenarios { Reply }
+import ./helpers { admin, shares }
 import ./rewards { Terms }
 
 with scenarios
@@ -24,40 +25,63 @@ const plans: List<Terms> = [
     monthly_cap_cents: 450,
     refund_days: 10,
   },
+  Terms {
+    pool_bps: 2000,
+    max_pool_cents: 3000,
+    level_bps: [4000, 3000, 2000, 1000],
+    monthly_cap_cents: 2000,
+    refund_days: 0,
+  },
 ]
 
-// A sale's `awards` has each customer and their cents, and its `refunds` has each day and amount.
-// Days are counted from the start of the scene.
+const names: List<Text> = ["Ann", "Bo", "Cy", "Di", "Ed"]
+
+// ## What has happened
+
+data Award is Json { customer_id: Int, number: Int, level: Int, cents: Int }
+data Refund { at: Moment, cents: Int }
+
 data Sale {
-  day: Int,
-  safe_day: Int,
+  reference: Text,
+  buyer: Int,
+  at: Moment,
+  safe_at: Moment,
   cents: Int,
+  pool: Int,
   top_link: (Int, Int)?,
-  awards: List<(Int, Int)>,
-  refunds: List<(Int, Int)> = [],
+  awards: List<Award>,
+  refunds: List<Refund> = [],
 }
 
-fn Sale.refunded_before(self, day: Int) -> Int {
-  @refunds.filter(refund => refund.0 < day).sum(refund => refund.1)
+fn Sale.refunded(self) -> Int { @refunds.sum(refund => refund.cents) }
+
+// Returns what's left of a customer's award after this many of the refunds.
+fn Sale.left_after(self, customer: Int, refund_count: Int) -> Int {
+  awarded = @awards.filter(award => award.customer_id == customer).sum(award => award.cents)
+  awarded * (@cents - @refunds[..refund_count].sum(refund => refund.cents)) / @cents
 }
 
-// Returns what was left of a customer's award when a day began.
-fn Sale.left_for(self, customer: Int, day: Int) -> Int {
-  awarded = @awards.filter(award => award.0 == customer).sum(award => award.1)
-  awarded * (@cents - @refunded_before(day)) / @cents
+fn Sale.left_before(self, customer: Int, moment: Moment) -> Int {
+  @left_after(customer, @refunds.count(refund => refund.at < moment))
 }
 
-type Model {
-  today: Int = 0,
+fn Sale.loss(self, customer: Int, refund_index: Int) -> Int {
+  @left_after(customer, refund_index) - @left_after(customer, refund_index + 1)
+}
+
+pub type Model {
+  now: Moment = start_of(first_month) + 9h,
   terms: Terms = plans[0],
   referrers: Map<Int, Int> = Map.of_pairs([(2, 1), (3, 2), (4, 3), (5, 4)]),
   inactive: Set<Int> = Set(),
   sales: List<Sale> = [],
 }
 
-fn month_of(day: Int) -> time.YearMonth {
-  (time.Date { year: 2027, month: 3, day: 1 }.plus_days(day) else panic("it's near")).year_month()
-}
+const first_month = YearMonth { year: 2027, month: 3 }
+
+fn month_of(moment: Moment) -> YearMonth { time.date(moment).year_month() }
+fn start_of(month: YearMonth) -> Moment { month.first_day().start_of_day() }
+fn after(month: YearMonth) -> YearMonth { month.plus_months(1) else panic("it's near") }
 
 // Returns a customer, and then everyone above them.
 fn Model.line_from(self, customer: Int) -> List<Int> {
@@ -66,141 +90,352 @@ fn Model.line_from(self, customer: Int) -> List<Int> {
   line
 }
 
-fn Model.sell(edit self, buyer: Int, cents: Int) {
+fn Model.sale(self, reference: Str, buyer: Int, cents: Int) -> Sale {
   line = @line_from(buyer)
   pool = min(cents * @terms.pool_bps / 10_000, @terms.max_pool_cents)
-  this_month = @sales.filter(sale => month_of(sale.day) == month_of(@today))
-  var awards = List<(Int, Int)>(), level = 0
+  this_month = @sales.filter(sale => month_of(sale.at) == month_of(@now))
+  var awards = List<Award>(), level = 0
   for customer in line[1..] {
     if @inactive.has(customer) { continue }
     share = @terms.level_bps.get(level) else break
     level += 1
-    earned = this_month.sum(sale => sale.left_for(customer, @today + 1))
+    earned = this_month.sum(sale => sale.left_after(customer, sale.refunds.size))
     award = min(pool * share / 10_000, @terms.monthly_cap_cents - earned)
-    if award > 0 { awards.push((customer, award)) }
+    number = 1 + @sales.count(sale => sale.left_after(customer, 0) > 0)
+    if award > 0 {
+      awards.push(Award { customer_id: customer, number, level, cents: award })
+    }
   }
 
   top_link = if line.size > 1 { some((line[line.size - 1], line[line.size - 2])) } else { none }
-  @sales.push(Sale { day: @today, safe_day: @today + @terms.refund_days, cents, top_link, awards })
+  safe_at = @now + 24h * @terms.refund_days
+  Sale { reference, buyer, at: @now, safe_at, cents, pool, top_link, awards }
 }
 
-// Returns what was held and what was released when a day began.
-fn Model.balance(self, customer: Int, day: Int) -> (Int, Int) {
-  made = @sales.filter(sale => sale.day < day)
-  (
-    made.filter(sale => sale.safe_day >= day).sum(sale => sale.left_for(customer, day)),
-    made.filter(sale => sale.safe_day < day).sum(sale => sale.left_for(customer, day)),
-  )
-}
+// ## Actions
 
 type Customer = Int where 1 <= it <= 5
 type Price = Int where 1 <= it <= 20_000
 type Tenths = Int where 1 <= it <= 10
+type PlanIndex = Int where 0 <= it <= 2
+type Days = Int where 1 <= it <= 35
 
-// A week doesn't divide either refund period, so nothing happens on the day of a release.
-type Weeks = Int where 1 <= it <= 5
+// Microseconds from a moment at which something changes.
+type Offset = Int where -1 <= it <= 1
 
-type Action =
+// A u8 picks one of the sales so far.
+pub type Action =
   | buy(Customer, Price)
+  | send_again(u8)
   | refund(u8, Tenths)
   | move(Customer, Customer?)
   | set_active(Customer, Bool)
-  | change_plan
-  | wait(Weeks)
+  | set_plan(PlanIndex)
+  | wait(Days)
+  | wait_for_release(u8, Offset)
+  | wait_for_month(Offset)
 
-type Actions = List<Action> where it.size <= 20
+data Receipt is Json { pool_cents: Int, refund_period_ends_at: Moment, rewards: List<Award> }
 
-fn Model.take_step(edit self, reference: Str, action: Action) {
+pub type Answer = done | refused | awarded(Receipt) | reversed(List<(Int, Int)>)
+
+fn Sale.answer(self) -> Answer {
+  :awarded(Receipt { pool_cents: @pool, refund_period_ends_at: @safe_at, rewards: @awards })
+}
+
+fn Model.pick(self, which: u8) -> Int { Int(which) % @sales.size }
+fn Sale.part(self, tenths: Tenths) -> Int { (@cents * tenths).ceil_div(10) }
+
+// Takes an action in the model alone.
+pub fn Model.apply(edit self, reference: Str, action: Action) -> Answer {
   match action {
     :buy(buyer, cents) => {
-      @sell(buyer, cents)
-      expect shares(helpers.buy(reference, buyer, cents)) == @sales[@sales.size - 1].awards
+      sale = @sale(reference, buyer, cents)
+      @sales.push(sale)
+      return sale.answer()
     }
+    :send_again(which) => return @sales[@pick(which)].answer()
     :refund(which, tenths) => {
-      at = Int(which) % @sales.size
-      before = copy @sales[at]
-      cents = (before.cents * tenths).ceil_div(10)
-      reply = helpers.refund(reference, at + 1, cents)
-      if before.refunded_before(@today + 1) + cents > before.cents {
-        expect reply.status() == 409
-        return
-      }
-
-      @sales[at].refunds.push((@today, cents))
-      lost = before.awards.map(((customer, _)) => {
-        (
-          customer,
-          before.left_for(customer, @today + 1) - @sales[at].left_for(customer, @today + 1),
-        )
+      (at, now) = (@pick(which), @now)
+      edit sale = @sales[at]
+      if sale.refunded() + sale.part(tenths) > sale.cents { return :refused }
+      sale.refunds.push(Refund { at: now, cents: sale.part(tenths) })
+      lost = sale.awards.map(award => {
+        (award.customer_id, sale.loss(award.customer_id, sale.refunds.size - 1))
       })
 
-      expect shares(reply, "reversals") == lost.filter(loss => loss.1 > 0)
+      return :reversed(lost.filter(loss => loss.1 > 0))
     }
-    :move(customer, referrer) => {
-      is_loop = referrer is some(above) and @line_from(above).has(customer)
-      expect helpers.move_under(customer, referrer).status() == if is_loop { 409 } else { 200 }
-      if is_loop { return }
-      if referrer is some(above) {
-        @referrers[customer] = above
-      } else {
-        _ = @referrers.swap_remove(customer)
-      }
+    :move(customer, referrer) => if referrer is some(above) {
+      if @line_from(above).has(customer) { return :refused }
+      @referrers[customer] = above
+    } else {
+      _ = @referrers.swap_remove(customer)
     }
     :set_active(customer, is_active) => {
-      helpers.set_active(customer, is_active)
       if is_active { _ = @inactive.swap_remove(customer) } else { @inactive.add(customer) }
     }
-    :change_plan => {
-      @terms = if @terms == plans[0] { plans[1] } else { plans[0] }
-      helpers.set_plan(@terms)
-    }
-    :wait(weeks) => {
-      @today += 7 * weeks
-      scenarios.move_clock(24h * (7 * weeks))
-    }
+    :set_plan(index) => @terms = plans[index]
+    :wait(days) => @now += 24h * days
+    :wait_for_release(which, offset) =>
+      @now = max(@now, @sales[@pick(which)].safe_at + 1us * offset)
+    :wait_for_month(offset) => @now = start_of(after(month_of(@now))) + 1us * offset
   }
+
+  :done
 }
 
-fn Model.check_statements(self) {
-  month = month_of(@today)
-  first_day = time.days_between(month_of(0).first_day(), month.first_day())
-  for customer in 1..=5 {
-    statement = admin().get("/customers/{customer}/statements/{month}")
-    for (name, day) in [("opening", first_day), ("closing", @today + 1)] {
-      shown = (statement.int_at("{name}.held_cents"), statement.int_at("{name}.released_cents"))
-      expect shown == @balance(customer, day)
+fn awarded(reply: Reply) -> Answer { :awarded(json.decode<Receipt>(reply.body)) }
+
+// Takes an action on the server alone. The model only says which sale is meant, and the time.
+pub fn Model.send(self, reference: Str, action: Action) -> Answer {
+  match action {
+    :buy(buyer, cents) => return awarded(helpers.buy(reference, buyer, cents))
+    :send_again(which) => {
+      sale = @sales[@pick(which)]
+      return awarded(helpers.buy(sale.reference, sale.buyer, sale.cents))
     }
+    :refund(which, tenths) => {
+      reply = helpers.refund(reference, @pick(which) + 1, @sales[@pick(which)].part(tenths))
+      return if reply.status() == 409 { :refused } else { :reversed(shares(reply, "reversals")) }
+    }
+    :move(customer, referrer) => {
+      status = helpers.move_under(customer, referrer).status()
+      if status == 409 { return :refused }
+      expect status == 200
+    }
+    :set_active(customer, is_active) => helpers.set_active(customer, is_active)
+    :set_plan(index) => helpers.set_plan(plans[index])
+    :wait(_) | :wait_for_release(_, _) | :wait_for_month(_) => helpers.set_clock(@now)
   }
+
+  :done
 }
 
-fn Model.check_report(self) {
-  var lasting = Map<(Int, Int), Int>()
+pub fn Model.take_step(edit self, reference: Str, action: Action) {
+  expected = @apply(reference, action)
+  expect @send(reference, action) == expected
+}
+
+// Gives a new server the model's first plan and its chain, in which each customer invited the next.
+pub fn set_up() -> Model {
+  helpers.set_plan(plans[0])
+  _ = helpers.add_chain(names.map(name => name[..]))
+  Model {}
+}
+
+// ## Statements
+// These records are read strictly, so a field that's added to a statement fails the test.
+
+type Kind = awarded | released | reversed_after_release | reversed_while_held
+
+data Line { at: Moment, kind: Kind, reward_id: Int, level: Int, cents: Int, releases_at: Moment }
+data Lines { items: List<Line>, next: Text? = none }
+data Balance { held_cents: Int, released_cents: Int }
+
+data Statement is Json {
+  customer_id: Int,
+  month: YearMonth,
+  opening: Balance,
+  awarded_cents: Int,
+  released_cents: Int,
+  reversed_cents: Int,
+  closing: Balance,
+  lines: Lines,
+}
+
+// Returns the balance as a month begins, or as it is now if that's still to come.
+fn Model.balance(self, customer: Int, month: YearMonth) -> Balance {
+  end = min(start_of(month), @now + 1us)
+  made = @sales.filter(sale => sale.at < end)
+  held = made.filter(sale => sale.safe_at >= end).sum(sale => sale.left_before(customer, end))
+  total = made.sum(sale => sale.left_before(customer, end))
+  Balance { held_cents: held, released_cents: total - held }
+}
+
+fn Sale.lines(self, award: Award) -> List<Line> {
+  first = Line {
+    at: @at,
+    kind: :awarded,
+    reward_id: award.number,
+    level: award.level,
+    cents: award.cents,
+    releases_at: @safe_at,
+  }
+
+  released = @left_before(award.customer_id, @safe_at)
+  var lines: List<Line> = [first, Line { ..first, at: @safe_at, kind: :released, cents: released }]
+  for index, refund in @refunds {
+    kind: Kind = if refund.at < @safe_at { :reversed_while_held } else { :reversed_after_release }
+    lines.push(Line { ..first, at: refund.at, kind, cents: @loss(award.customer_id, index) })
+  }
+
+  lines.filter(line => line.cents > 0)
+}
+
+fn total(lines: [Line], kind: Kind) -> Int {
+  lines.filter(line => line.kind == kind).sum(line => line.cents)
+}
+
+fn Model.statement(self, customer: Int, month: YearMonth) -> Statement {
+  var lines = List<Line>()
   for sale in @sales {
-    link = sale.top_link else continue
-    kept = sale.cents - sale.refunded_before(@today + 1)
-    lasting.get_or_insert(link, 0) += if sale.safe_day <= @today { kept } else { 0 }
+    for award in sale.awards {
+      if award.customer_id == customer { lines.append(sale.lines(award)) }
+    }
   }
 
-  report = admin().get("/reports/invitations")
-  expect report.int_at("items.size") == lasting.size
-  for at, cents in lasting.values().sorted().reversed() {
-    link = (report.int_at("items.{at}.inviter_id"), report.int_at("items.{at}.invitee_id"))
-    expect report.int_at("items.{at}.lasting_cents") == cents and lasting.get(link) == cents
+  lines.retain(line => line.at <= @now and month_of(line.at) == month)
+  lines.sort_by(line => (line.at, Int(line.kind), line.reward_id))
+  Statement {
+    customer_id: customer,
+    month,
+    opening: @balance(customer, month),
+    awarded_cents: total(lines, :awarded),
+    released_cents: total(lines, :released),
+    reversed_cents: total(lines, :reversed_while_held) + total(lines, :reversed_after_release),
+    closing: @balance(customer, after(month)),
+    lines: Lines { items: lines },
   }
 }
 
-test "the server agrees with a plain model" (actions: Actions) {
-  set_time_limit(5m)
-  with_server(() => {
-    var model = Model {}
-    helpers.set_plan(model.terms)
-    _ = helpers.add_chain(["Ann", "Bo", "Cy", "Di", "Ed"])
+// Compares each customer's statement, reading its lines three at a time.
+pub fn Model.check_statements(self, month: YearMonth = first_month) {
+  for customer in 1..=5 {
+    path = "/customers/{customer}/statements/{month}?limit=3"
+    var shown = json.decode_strict<Statement>(admin().get(path).body)
+    while shown.lines.next.take() is some(next) {
+      page = json.decode_strict<Statement>(admin().get("{path}&after={next}").body)
+      expect Statement { ..page, lines: shown.lines } == shown
+      shown.lines = Lines { items: shown.lines.items + page.lines.items, next: page.lines.next }
+    }
+
+    expect shown == @statement(customer, month)
+  }
+}
+
+// ## The report
+
+pub data Outcome {
+  inviter_id: Int,
+  inviter_name: Text,
+  invitee_id: Int,
+  invitee_name: Text,
+  buyers: Int,
+  lasting_cents: Int,
+  pending_cents: Int,
+  refunded_cents: Int,
+}
+
+data Report is Json { items: List<Outcome>, next: Text? = none }
+
+pub fn Model.report(self, from: Date? = none, to: Date? = none) -> List<Outcome> {
+  counted = @sales.filter(sale => {
+    day = time.date(sale.at)
+    (from else day) <= day and day <= (to else day)
+  })
+
+  outcomes = Set.of(counted.filter_map(sale => sale.top_link)).keys().map(((inviter, invitee)) => {
+    sales = counted.filter(sale => sale.top_link == some((inviter, invitee)))
+    kept = sales.sum(sale => sale.cents - sale.refunded())
+    pending = sales.filter(sale => @now < sale.safe_at).sum(sale => sale.cents - sale.refunded())
+    Outcome {
+      inviter_id: inviter,
+      inviter_name: names[inviter - 1],
+      invitee_id: invitee,
+      invitee_name: names[invitee - 1],
+      buyers: Set.of(sales.map(sale => sale.buyer)).size,
+      lasting_cents: kept - pending,
+      pending_cents: pending,
+      refunded_cents: sales.sum(sale => sale.refunded()),
+    }
+  })
+
+  outcomes.sorted_by(
+    row => (-row.lasting_cents, -row.pending_cents, -row.inviter_id, -row.invitee_id)
+  )
+}
+
+// Reads the server's report, two invitations at a time.
+pub fn shown_report(dates: Str = "") -> List<Outcome> {
+  var outcomes = List<Outcome>(), next = ""
+  loop {
+    reply = admin().get("/reports/invitations?{dates}&limit=2&after={next}")
+    page = json.decode_strict<Report>(reply.body)
+    outcomes.extend(page.items)
+    next = page.next else return outcomes
+  }
+}
+
+// Each day that had a sale is tried as the first day, the last day and the only day.
+fn Model.check_report_by_day(self) {
+  for day in Set.of(@sales.map(sale => time.date(sale.at))) {
+    expect shown_report("from={day}") == @report(from: day)
+    expect shown_report("to={day}") == @report(to: day)
+    expect shown_report("from={day}&to={day}") == @report(day, day)
+  }
+}
+
+// ## The tests
+
+fn compare(actions: [Action]) {
+  helpers.with_stopped_clock(() => {
+    var model = set_up()
 
     // The first purchase gives refunds something to reverse, and the last shows the final state.
     model.take_step("first", :buy(5, 9999))
-    for at, action in actions { model.take_step("step {at}", action) }
+    for at, action in actions {
+      model.take_step("step {at}", action)
+      if action is :wait_for_release(_, _) {
+        model.check_statements(month_of(model.now))
+        expect shown_report() == model.report()
+      }
+    }
+
     model.take_step("last", :buy(5, 9999))
-    model.check_statements()
-    model.check_report()
+    for month in first_month.through(after(month_of(model.now))) { model.check_statements(month) }
+    expect shown_report() == model.report()
+    model.check_report_by_day()
   })
+}
+
+type Actions = List<Action> where it.size <= 20
+
+test "the server agrees with a plain model" (actions: Actions) {
+  set_time_limit(5m)
+  compare(actions)
+}
+
+// Random histories are mostly short, so this one has a little of everything.
+test "the server agrees with a plain model over a busy spring" {
+  compare([
+    :buy(4, 20_000),
+    :refund(0, 3),
+    :set_active(3, false),
+    :buy(5, 7777),
+    :move(4, 1),
+    :buy(5, 333),
+    :wait_for_release(0, -1),
+    :refund(0, 1),
+    :wait_for_release(0, 0),
+    :refund(0, 1),
+    :refund(1, 10),
+    :wait_for_month(-1),
+    :set_plan(1),
+    :move(2, none),
+    :buy(3, 5000),
+    :buy(4, 5000),
+    :wait_for_month(0),
+    :send_again(0),
+    :buy(5, 5000),
+    :refund(5, 5),
+    :set_plan(2),
+    :move(5, 3),
+    :buy(5, 12_345),
+    :refund(7, 2),
+    :refund(7, 9),
+    :move(3, none),
+    :buy(5, 1),
+    :wait(35),
+  ])
 }
