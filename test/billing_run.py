@@ -66,3 +66,33 @@ with running(0) as first, running(1) as second:
     statuses = together(move, range(200))
     for start in range(0, 200, 4):
         assert sorted(statuses[start:start + 4]) == [200, 200, 200, 409], statuses[start:start + 4]
+
+    # Purchases now meet every kind of change that their rewards depend on, close to a low cap.
+    plan = {"max_pool_cents": 5000, "level_bps": [5000, 3000], "monthly_cap_cents": 3000, "refund_days": 30}
+    first.call("POST", "/plans", {**plan, "pool_bps": 1000})
+    earners = [first.enroll("Bo")]
+    earners += [first.enroll(name, earners[0]) for name in ["Cy", "Di"]]
+    buyer = first.enroll("Ed", earners[1])
+
+    def churn(n):
+        server, other, turn = servers[n % 2], servers[1 - n % 2], n // 4 % 2
+        body = {"reference": f"churn{n}", "buyer_id": buyer, "amount_cents": 10_000}
+        receipt = server.call("POST", "/purchases", body)
+        if n % 4 == 0:
+            other.call("PUT", f"/customers/{buyer}/referrer", {"referrer_id": earners[1 + turn]})
+        elif n % 4 == 1:
+            other.call("PUT", f"/customers/{earners[1]}/active", {"is_active": turn == 0})
+        elif n % 4 == 2:
+            other.call("POST", "/plans", {**plan, "pool_bps": [500, 1000][turn]})
+        if n % 10 != 0:
+            body = {"reference": f"churn{n}", "amount_cents": 10_000}
+            other.call("POST", f"/purchases/{receipt['id']}/refunds", body)
+        return first.call("GET", f"/purchases/{receipt['id']}")
+
+    kept = collections.Counter()
+    for receipt in together(churn, range(400)):
+        assert sum(reward["cents"] for reward in receipt["rewards"]) <= receipt["pool_cents"], receipt
+        for reward in receipt["rewards"]:
+            assert reward["reversed_cents"] == (reward["cents"] if receipt["refunded_cents"] else 0), receipt
+            kept[reward["customer_id"], receipt["posted_at"][:7]] += reward["cents"] - reward["reversed_cents"]
+    assert all(customer in earners for customer, _ in kept) and 0 < max(kept.values()) <= 3000, kept

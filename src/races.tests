@@ -1,0 +1,126 @@
+// Races a purchase against the changes that its rewards depend on. Whatever the timing, the
+// answers, the statements and the report have to be the model's for one order of the calls.
+import keys { KeyChecks }
+import sim
+import tasks
+import server/db
+import server/scenarios
+import server/test_db
+import ./helpers
+import ./model { Action, Answer, Model }
+
+with scenarios
+with Keys, KeyChecks = helpers.fake_keys()
+
+// Returns every order of the numbers below `count`.
+fn orders(count: Int) -> List<List<Int>> {
+  if count == 0 { return [List<Int>()] }
+  orders(count - 1)
+    .flat_map(rest => List.filled_by(count, at => rest[..at] + [count - 1] + rest[at..]))
+}
+
+// Returns the model after the actions, if taking them in this order gives these answers.
+fn explain(start: Model, actions: [Action], order: [Int], answers: [Answer]) -> Model? {
+  var after = copy start
+  for at in order {
+    if after.apply("race {at}", actions[at]) != answers[at] { return none }
+  }
+
+  after
+}
+
+// Ed's first purchase leaves Di 200 cents under her cap, so it cuts her next reward.
+fn set_up() -> Model {
+  var start = model.set_up()
+  start.take_step("first", purchase)
+  start
+}
+
+fn expect_one_order(start: Model, actions: [Action], answers: [Answer]) {
+  report = model.shown_report()
+  fitting = orders(actions.size)
+    .filter_map(order => explain(start, actions, order, answers))
+    .filter(after => after.report() == report)
+  expect not fitting.is_empty()
+
+  var after = copy fitting[0]
+  after.take_step("last", purchase)
+  after.check_statements()
+}
+
+const purchase: Action = :buy(5, 10_000)
+
+fn race(actions: [Action]) {
+  helpers.with_stopped_clock(() => {
+    start = set_up()
+
+    // The waits start each call at a different point in the others.
+    answers = simulate(only: [], () => tasks.map_index(actions.size, at => {
+      scenarios.wait(1ms * Sim.below(30))
+      start.send("race {at}", actions[at])
+    }))
+
+    expect_one_order(start, actions, answers)
+  })
+}
+
+test "a purchase races a change of referrer" { race([purchase, :move(4, 2), :move(2, none)]) }
+
+test "a purchase races a change of activity" {
+  race([purchase, :set_active(4, false), :set_active(2, false)])
+}
+
+test "purchases race a change of plan" { race([purchase, :set_plan(1), purchase]) }
+
+test "purchases race a refund that frees room under a cap" {
+  race([purchase, :refund(0, 4), purchase])
+}
+
+fn lock_eds_row(duration: Duration) {
+  end = Clock.monotonic() + duration
+  with db.Pool = db.new_pool(), db.Db = test_db.of_scene() {
+    db.read_committed(tx => {
+      expect tx.execute_one<Int>("select id from customer where id = 5 for update") == 5
+
+      // A transaction can't sleep, but each statement takes a little of the scene's time.
+      while Clock.monotonic() < end { _ = tx.one<Int>("select 1") }
+    })
+  }
+}
+
+// Sends Ed's purchase, and takes the other actions after it has read the plan and the chain, but
+// before it can be saved. A lock on Ed's row holds it there.
+fn interrupt(start: Model, others: [Action]) -> List<Answer> {
+  (_, bought, answers) = tasks.all(
+    () => lock_eds_row(1s),
+    () => {
+      scenarios.wait(100ms)
+      start.send("race 0", purchase)
+    },
+    () => {
+      scenarios.wait(300ms)
+      answers = List.filled_by(others.size, at => start.send("race {at + 1}", others[at]))
+      expect test_db.rows("select id from purchase where reference = 'race 0'").is_empty()
+      answers
+    },
+  )
+
+  [bought] + answers
+}
+
+test "a change in the middle of a purchase counts wholly or not at all" {
+  others: List<Action> = each(
+    [:move(4, 2), :move(2, none)],
+    [:set_active(4, false)],
+    [:set_plan(1)],
+    [:refund(0, 4)],
+    [:refund(0, 4), :buy(4, 20_000)],
+    [:buy(4, 10_000)],
+  )
+
+  helpers.with_stopped_clock(() => {
+    start = set_up()
+    answers = interrupt(start, others)
+    expect_one_order(start, [purchase] + others, answers)
+  })
+}
