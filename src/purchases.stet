@@ -97,6 +97,12 @@ data Invitation { inviter_id: Int, invitee_id: Int }
 // Returns the top link of a buyer's chain, or none if nobody invited them. It's saved with the
 // purchase, so that moving a customer doesn't move their past revenue.
 fn original_invitation(buyer_id: Int, chain: [Referrer]) -> Invitation? {
+  claim (result is none) == chain.is_empty()
+  claim if result is some(link) {
+    line = [buyer_id] + chain.map(referrer => referrer.id)
+    line[line.size - 2..] == [link.invitee_id, link.inviter_id]
+  }
+
   inviter = try chain.last()
   invitee_id = if chain.size == 1 { buyer_id } else { chain[chain.size - 2].id }
   Invitation { inviter_id: inviter.id, invitee_id }

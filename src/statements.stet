@@ -1,5 +1,6 @@
 // A customer's statement for a month. A reward is released by the clock and not by a job, so
 // there's no release to miss or repeat. A statement never says who bought, or for how much.
+import format
 import json { Json }
 import sql { Row }
 import time { YearMonth }
@@ -71,18 +72,77 @@ fn Balance.apply(edit self, kind: Kind, cents: Int) {
   }
 }
 
+// The sum of one kind of line, either in the month or before it.
+data Total is Row { kind: Kind, is_earlier: Bool, cents: Int }
+
+data Summary is Json {
+  opening: Balance = Balance {},
+  awarded_cents: Int = 0,
+  released_cents: Int = 0,
+  reversed_cents: Int = 0,
+  closing: Balance = Balance {},
+}
+
+spec fn sum_of(totals: [Total], kind: Kind, is_earlier: Bool) -> Int {
+  totals.sum(total => if total.kind == kind and total.is_earlier == is_earlier {
+    total.cents
+  } else {
+    0
+  })
+}
+
+spec fn change_in_held(totals: [Total], is_earlier: Bool) -> Int {
+  sum_of(totals, :awarded, is_earlier)
+    - sum_of(totals, :released, is_earlier)
+    - sum_of(totals, :reversed_while_held, is_earlier)
+}
+
+spec fn change_in_released(totals: [Total], is_earlier: Bool) -> Int {
+  sum_of(totals, :released, is_earlier) - sum_of(totals, :reversed_after_release, is_earlier)
+}
+
+fn summarize(totals: [Total]) -> Summary {
+  claim result.awarded_cents == sum_of(totals, :awarded, false)
+  claim result.released_cents == sum_of(totals, :released, false)
+  claim result.reversed_cents
+    == sum_of(totals, :reversed_while_held, false) + sum_of(totals, :reversed_after_release, false)
+  claim result.opening.held_cents == change_in_held(totals, true)
+  claim result.opening.released_cents == change_in_released(totals, true)
+  claim result.closing.held_cents == result.opening.held_cents + change_in_held(totals, false)
+  claim result.closing.released_cents
+    == result.opening.released_cents + change_in_released(totals, false)
+
+  // No cent appears or vanishes between the two balances.
+  claim result.closing.held_cents + result.closing.released_cents
+    == result.opening.held_cents
+      + result.opening.released_cents
+      + result.awarded_cents
+      - result.reversed_cents
+
+  var summary = Summary {}
+  for total in totals {
+    summary.closing.apply(total.kind, total.cents)
+    if total.is_earlier {
+      summary.opening.apply(total.kind, total.cents)
+      continue
+    }
+
+    match total.kind {
+      :awarded => summary.awarded_cents += total.cents
+      :released => summary.released_cents += total.cents
+      :reversed_while_held | :reversed_after_release => summary.reversed_cents += total.cents
+    }
+  }
+
+  summary
+}
+
 data Statement is Json {
   customer_id: Int,
   month: YearMonth,
-  opening: Balance,
-  awarded_cents: Int,
-  released_cents: Int,
-  reversed_cents: Int,
-  closing: Balance,
+  summary: format.Flat<Summary>,
   lines: Page<Line>,
 }
-
-data Total is Row { kind: Kind, is_earlier: Bool, cents: Int }
 
 fn show_statement(
   reader: AccountReader,
@@ -97,28 +157,14 @@ fn show_statement(
     from {so_far} line group by 1, 2
     """)
 
-  var opening = Balance {}, closing = Balance {}
-  for total in totals {
-    if total.is_earlier { opening.apply(total.kind, total.cents) }
-    closing.apply(total.kind, total.cents)
-  }
-
   Statement {
     customer_id: reader.customer_id,
     month,
-    opening,
-    awarded_cents: in_month(totals, [:awarded]),
-    released_cents: in_month(totals, [:released]),
-    reversed_cents: in_month(totals, [:reversed_while_held, :reversed_after_release]),
-    closing,
+    summary: format.Flat(summarize(totals)),
     lines: tx.page<Line>(
       so_far.where("at >= {period.start}"),
       "at, kind, reward_id, reversal",
       paging.page(),
     ),
   }
-}
-
-fn in_month(totals: [Total], kinds: [Kind]) -> Int {
-  totals.filter(total => not total.is_earlier and kinds.has(total.kind)).sum(total => total.cents)
 }
