@@ -60,15 +60,37 @@ Send a token as `Authorization: Bearer …`. The admin can also do all that bill
 A `reference` is the billing system's own id. Sending one again gives the same purchase or refund, or 409 if the details differ. To retry another write safely, send an `idempotency-key` header. A list, or a statement's lines, comes in pages of up to 200: pass its `next` as `?after=`. An error is `{"error": "…"}`, often with a `code` or a `field`.
 
 ## What's proved, checked and tested
-**Proved,** for every input to the arithmetic in src/rewards.stet, which also can't overflow:
-- A pool is the plan's part of the price, up to its limit. Each level gets its share, rounded down and cut to the room under the cap, and the rewards never add up to more than the pool.
-- The levels go to the nearest active customers of the chain, in order. Reading the chain is only tested.
-- No reward takes a customer past the cap. Adding up what they've already earned that month is only tested.
-- However a refund is split up, a reward loses the refunded part of itself, rounded up to a cent. It never loses more than was awarded, and a full refund takes it all.
+The numbers are those of the rules in NOTES.md.
 
-**Checked by the database** at each commit (src/database.stet):
-- The saved rewards fit their purchase's pool, and carry its release time.
-- Refunds don't exceed their purchase, a reward's customer and amount can't be changed, and its reversals match the refunds to the cent.
-- Nobody is their own referrer, and no reference is used twice.
+### Proved
+These hold for every input to a function on plain values. No proof sees SQL, so each stops at what's read from the database and what's saved to it.
+- A pool is the plan's part of the price, up to its limit. Each level gets its share, rounded down and cut to the room under the cap, and the rewards never add up to more than the pool (1).
+- The levels go to the nearest active customers of the chain that was read, in order. No reward takes a customer past the cap, given what they were found to have earned that month (4).
+- However a refund is split up, a reward loses the refunded part of itself, rounded up to a cent. It never loses more than was awarded, and a full refund takes it all (2).
+- The original invitation is the top link of the chain that was read.
+- Given the sums of each kind of line, a statement's totals and balances are right, and no cent appears or vanishes between its opening and its closing. Finding the lines and summing them is only tested.
 
-**Only tested:** statements, including when they show a reward as released; the report; who may call what; and the behavior under races, crashes and retries. The tests compare random histories with a plain model. The scripts in test/, which need Python, psql and curl, race two real copies of the server, and try a chain of 100,000 customers and a month of 50,000 rewards.
+The first three are in src/rewards.stet, which is also proved not to overflow.
+
+### Checked by the database
+It refuses these at run time, whichever program writes (src/database.stet and src/award_rules.stet):
+- Rewards that add up to more than their pool, or a pool that isn't what the plan in force gives (1).
+- Refunds that exceed their purchase, or a reward whose reversals don't add up to its refunded part (2).
+- A customer who is their own referrer (3).
+- A reward to the buyer, to an inactive customer, or to anyone but the customer at that level of the chain. A reward above its level's share, past the monthly cap, or added after its purchase (4).
+- A backdated purchase, a refund period that isn't the plan's, or a reward with another release time (5).
+- A reference that's used twice (6).
+- Any change to a saved plan, purchase, reward, refund or reversal, apart from the running totals of refunds. Deleting one of those, or a customer.
+
+Where that stops:
+- The checks against the plan, the chain and the cap are made as a row is added, so rows from before those checks existed weren't put through them.
+- It doesn't notice a reward that's too small or left out, a wrong original invitation, a refund's date, or which refund a reversal is listed under.
+- Another program has to add rewards in a serializable transaction. The tables' owner can switch the checks off, as loading past purchases requires.
+
+### Only tested
+- **Exact answers.** Random histories are compared with a plain model: each purchase's rewards and levels, each refund's reversals, every month's whole statement, and the report's columns, order and dates.
+- **When a reward shows as released (5).** Statements, refunds and the report are tried at the very moment, and a microsecond before it. So are the ends of months and days.
+- **Who may call what, and what a customer can learn (7).** Customers with equal rewards get the same statements, cursors included, whoever bought and for how much. No route's reply to a customer changes with a purchase that rewarded only someone else.
+- **Races, crashes and retries (6).** Purchases race each other, refunds, and changes of referrer, activity and plan. A sample of the possible timings and faults is tried.
+
+The scripts in test/, which need Python, psql and curl, race two real copies of the server, and try a chain of 100,000 customers and a month of 50,000 rewards.
