@@ -1,4 +1,5 @@
 import keys { KeyChecks }
+import tasks
 import server/scenarios { anonymous }
 import ./helpers { admin, hire, with_server }
 
@@ -37,5 +38,23 @@ test "a token stops working once it's replaced or revoked" {
     expect admin().delete("/staff/2/token").status() == 204
     expect max.get("/staff").status() == 401
     expect admin().post("/staff/3/token", "").status() == 404
+  })
+}
+
+test "a purchase whose body arrives after its sender's token was revoked is refused" {
+  with_server(() => {
+    helpers.set_plan()
+    _ = helpers.add_chain(["Ann", "Bo"])
+    bea = hire("Bea", "billing").with_slow_body(2s)
+    (late, revoked) = tasks.all(
+      () => bea.post("/purchases", `{"reference":"p1","buyer_id":2,"amount_cents":10000}`),
+      () => {
+        scenarios.wait(500ms)
+        admin().delete("/staff/1/token")
+      },
+    )
+
+    expect revoked.status() == 204 and late.status() == 401
+    expect admin().get("/purchases/1").status() == 404
   })
 }
