@@ -1,8 +1,9 @@
 // Tests of the whole server: what it does when things fail, and who can reach what.
 import keys { KeyChecks }
+import tasks
 import server/access_test { Customer }
 import server/request_search
-import server/scenarios
+import server/scenarios { Call, Reply, TestClient }
 import ./helpers { add_chain, admin, buy, hire, refund, set_plan, shares, with_server }
 
 with scenarios
@@ -23,30 +24,71 @@ test "whatever fails, a purchase and a refund that are sent again count once" {
   })
 }
 
+// Each route that isn't the admin's alone, and who may call it.
+const routes: List<(Text, Text, Text)> = [
+  ("GET", "/me", "ann"),
+  ("POST", "/customers", "bea"),
+  ("GET", "/customers", "bea"),
+  ("GET", "/customers/1", "bea"),
+  ("PUT", "/customers/1/active", "bea"),
+  ("PUT", "/customers/1/referrer", "bea"),
+  ("POST", "/customers/2/token", "bea"),
+  ("POST", "/purchases", "bea"),
+  ("GET", "/purchases/1", "bea"),
+  ("POST", "/purchases/1/refunds", "bea"),
+  ("GET", "/purchases/1/refunds", "bea"),
+  ("POST", "/plans", "max"),
+  ("GET", "/plans", "max bea"),
+  ("GET", "/reports/invitations", "max"),
+  ("GET", "/customers/1/statements/2027-03", "ann bea"),
+]
+
+// Returns a customer, a marketer and a member of billing staff, and the path of each one's token.
+fn add_callers() -> List<(TestClient, Text)> {
+  [
+    (helpers.as_customer("ann", helpers.enroll("Ann")), "/customers/1/token"),
+    (hire("max", "marketer"), "/staff/1/token"),
+    (hire("bea", "billing"), "/staff/2/token"),
+  ]
+}
+
 test "each role is refused by the routes that aren't theirs" {
   with_server(() => {
-    _ = add_chain(["Ann"])
-    callers = [helpers.as_customer("ann", 1), hire("max", "marketer"), hire("bea", "billing")]
-    for (method, path, allowed) in [
-      ("GET", "/me", "ann"),
-      ("POST", "/customers", "bea"),
-      ("GET", "/customers", "bea"),
-      ("GET", "/customers/1", "bea"),
-      ("PUT", "/customers/1/active", "bea"),
-      ("PUT", "/customers/1/referrer", "bea"),
-      ("POST", "/customers/2/token", "bea"),
-      ("POST", "/purchases", "bea"),
-      ("GET", "/purchases/1", "bea"),
-      ("POST", "/purchases/1/refunds", "bea"),
-      ("GET", "/purchases/1/refunds", "bea"),
-      ("POST", "/plans", "max"),
-      ("GET", "/plans", "max bea"),
-      ("GET", "/reports/invitations", "max"),
-      ("GET", "/customers/1/statements/2027-03", "ann bea"),
-    ] {
+    callers = add_callers()
+    for (method, path, allowed) in routes {
       expect scenarios.anonymous().call(method, path, "").status() == 401
-      for caller in callers {
+      for (caller, _) in callers {
         expect (caller.call(method, path, "").status() != 403) == allowed.contains(caller.name)
+      }
+    }
+  })
+}
+
+// Begins a request, and holds back the end of its body until the admin has ended its token.
+fn finish_late(request: Call, end_token: Call) -> Reply {
+  (late, ended) = tasks.all(
+    () => Call { ..copy request, send_duration: 2s }.send(),
+    () => {
+      scenarios.wait(500ms)
+      end_token.send()
+    },
+  )
+
+  expect ended.status() is 201 | 204
+  late
+}
+
+test "no route serves a request that's finished after its token was replaced or revoked" {
+  with_server(() => {
+    for (caller, token_path) in add_callers() {
+      endings: List<Str> = if caller.name == "ann" { ["POST"] } else { ["POST", "DELETE"] }
+      for (method, path, allowed) in routes {
+        if not allowed.contains(caller.name) { continue }
+        for ending in endings {
+          holder = helpers.with_token(caller.name, admin().post(token_path, "").text_at("token"))
+          request = holder.new_request(method, path, `{"held":"back"}`)
+          expect finish_late(request, admin().new_request(ending, token_path, "")).status() == 401
+        }
       }
     }
   })
