@@ -20,12 +20,13 @@ SPEC.md doesn't settle these. Each has the answer that the program gives today.
 5. No reward is released before its purchase's refund period ends.
 6. A purchase or a refund counts once, however often it's sent.
 7. A customer sees only their own rewards, and can't count anyone else's. Only billing staff post money, and only marketers set rates, apart from the admin, who can do both.
+8. A token that's been replaced or revoked gets 401, even for a request that was still being sent.
 
 ## Other rules
 - There's one currency. An amount is at most 100,000,000,000 cents, a refund period at most 3,650 days, and a name or a reference at most 200 characters.
 - Days and months are in UTC.
 - A purchase or a refund is dated when it's posted, and can't be backdated. A purchase uses the plan, the chain and the active customers of that moment.
-- A purchase that overlaps a change of plan, referrer or activity may count as coming before it, even if the change is answered first.
+- A purchase that overlaps a change of plan, referrer or activity may count as coming before it, even if the change is answered first. So may a request that's already at work in the database when its token ends.
 - A purchase is refused with 409 until there's a plan. To pause rewards, set a plan whose `pool_bps` is 0.
 - The cents that rounding leaves in a pool, and the shares of levels that nobody fills, stay with the business. A reward of 0 cents isn't recorded.
 - The cap is that of the plan in force, and counts all that the customer has earned that month under any plan. Lowering it takes nothing back.

@@ -91,6 +91,7 @@ Where that stops:
 - **Exact answers.** Random histories are compared with a plain model: each purchase's rewards and levels, each refund's reversals, every month's whole statement, and the report's columns, order and dates.
 - **When a reward shows as released (5).** Statements, refunds and the report are tried at the very moment, and a microsecond before it. So are the ends of months and days.
 - **Who may call what, and what a customer can learn (7).** Customers with equal rewards get the same statements, cursors included, whoever bought and for how much. No route's reply to a customer changes with a purchase that rewarded only someone else.
+- **That an ended token stops working (8).** Each role tries each of its routes while its token is replaced or revoked.
 - **Races, crashes and retries (6).** Purchases race each other, refunds, and changes of referrer, activity and plan. A sample of the possible timings and faults is tried.
 
 The scripts in test/, which need Python, psql and curl, race two real copies of the server, and try a chain of 100,000 customers and a month of 50,000 rewards.

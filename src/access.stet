@@ -7,14 +7,14 @@ import keys
 import sql { Row }
 import server/auth
 import server/db { Tx }
-import server/http { SignedIn, Staff }
+import server/http { SignedIn }
 import server/row_ids
 import server/tables
-import server/verbs { NoDatabase }
+import server/verbs
 
 // ## Callers
 
-// The library knows a role by its number. Marketers and those after them are staff.
+// The library knows a role by its number.
 pub type Role = customer | marketer | billing | admin
 
 // The roles that the admin can give to a member of staff.
@@ -27,75 +27,115 @@ table role_of(job: Job) -> Role {
   :billing  => :billing
 }
 
+// The admin's token is a setting. Every other is stored, as its hash.
+pub type User = admin | staff(Holder) | customer(Holder)
+data Holder { id: Int, token_hash: [u8; 32] }
+
+// Idempotency keys belong to this name, so they outlast a change of token.
+fn User.account(self) -> Text {
+  match self {
+    :admin => "admin"
+    :staff(holder) => "staff:{holder.id}"
+    :customer(holder) => "customer:{holder.id}"
+  }
+}
+
 data StaffToken is Row { id: Int, role: Job }
 data CustomerToken is Row { id: Int }
 
-// The admin's token is a setting. Every other is stored, as its hash.
-pub fn sign_in(request: http.SignInRequest, admin_token: keys.Key) -> auth.SignIn<Text> {
+pub fn sign_in(request: http.SignInRequest, admin_token: keys.Key) -> auth.SignIn<User> {
   proof = auth.verify_key("ADMIN_TOKEN", request.bearer(), admin_token) catch e {
     return auth.key_unavailable(e)
   }
 
   if proof is not none {
-    return auth.by_proof_lookup(proof, _ => :found("admin", Int(Role.admin)))
+    return auth.by_proof_lookup_with_id(
+      proof,
+      _ => :found(User.admin, Int(Role.admin)),
+      User.account,
+    )
   }
 
-  auth.by_hash(request.bearer(), hash => {
-    if StaffMembers.whole().find_by_token<StaffToken>("token_hash", hash) is some(member) {
-      return :found("staff:{member.id}", Int(role_of(member.role)))
-    }
-
-    customer =
-      Customers.whole().find_by_token<CustomerToken>("token_hash", hash) else return :unknown
-    :found("customer:{customer.id}", Int(Role.customer))
-  })
+  auth.by_hash_with_id(request.bearer(), find_holder, User.account)
 }
 
-// Returns none for staff.
-fn customer_id_of(caller: SignedIn<Text>) -> Int? {
-  (try caller.id.strip_prefix("customer:")).to_int()
+fn find_holder(token_hash: [u8; 32]) -> auth.LookupResult<User> {
+  if StaffMembers.whole().find_by_token<StaffToken>("token_hash", token_hash) is some(member) {
+    return :found(:staff(Holder { id: member.id, token_hash }), Int(role_of(member.role)))
+  }
+
+  customer =
+    Customers.whole().find_by_token<CustomerToken>("token_hash", token_hash) else return :unknown
+  :found(:customer(Holder { id: customer.id, token_hash }), Int(Role.customer))
 }
 
-fn admit_only(roles: [Role], caller: SignedIn<Text>) {
+fn User.still_has_token(self, edit tx: Tx) -> Bool {
+  found = match self {
+    :admin => return true
+    :staff(holder) =>
+      tx.one<Int>("select id from {StaffMembers.rows()} where token_hash = {holder.token_hash}")
+    :customer(holder) =>
+      tx.one<Int>("select id from {Customers.rows()} where token_hash = {holder.token_hash}")
+  }
+
+  found is not none
+}
+
+// A caller signs in when their headers arrive, and can then hold back the body. So their token is
+// looked up again here, in the request's own transaction.
+fn admit_only(roles: [Role], caller: SignedIn<User>, edit tx: Tx) {
+  if not caller.id.still_has_token(edit tx) { fail error.new(401, code: "token_ended") }
   if not roles.any(role => Int(role) == caller.role) { fail error.forbidden() }
 }
 
 pub check Admin {}
 
-pub Admin is verbs.Caller<Text> {
+pub Admin is verbs.Caller<User> {
   checks = ["not a customer", "not a marketer", "not billing"]
-  fn admit(take by: SignedIn<Text>, _given: (), edit _tx: NoDatabase) -> Admin {
-    admit_only([:admin], by)
+  fn admit(take by: SignedIn<User>, _given: (), edit tx: Tx) -> Admin {
+    admit_only([:admin], by, edit tx)
     Admin {}
   }
 }
 
 pub check Billing {}
 
-pub Billing is verbs.Caller<Text> {
+pub Billing is verbs.Caller<User> {
   checks = ["not a customer", "not a marketer"]
-  fn admit(take by: SignedIn<Text>, _given: (), edit _tx: NoDatabase) -> Billing {
-    admit_only([:billing, :admin], by)
+  fn admit(take by: SignedIn<User>, _given: (), edit tx: Tx) -> Billing {
+    admit_only([:billing, :admin], by, edit tx)
     Billing {}
   }
 }
 
 pub check Marketer {}
 
-pub Marketer is verbs.Caller<Text> {
+pub Marketer is verbs.Caller<User> {
   checks = ["not a customer", "not billing"]
-  fn admit(take by: SignedIn<Text>, _given: (), edit _tx: NoDatabase) -> Marketer {
-    admit_only([:marketer, :admin], by)
+  fn admit(take by: SignedIn<User>, _given: (), edit tx: Tx) -> Marketer {
+    admit_only([:marketer, :admin], by, edit tx)
     Marketer {}
+  }
+}
+
+pub check AnyStaff {}
+
+pub AnyStaff is verbs.Caller<User> {
+  checks = ["not a customer"]
+  fn admit(take by: SignedIn<User>, _given: (), edit tx: Tx) -> AnyStaff {
+    admit_only([:marketer, :billing, :admin], by, edit tx)
+    AnyStaff {}
   }
 }
 
 pub check SignedInCustomer { pub readonly id: Int }
 
-pub SignedInCustomer is verbs.Caller<Text> {
+pub SignedInCustomer is verbs.Caller<User> {
   checks = ["a customer"]
-  fn admit(take by: SignedIn<Text>, _given: (), edit _tx: NoDatabase) -> SignedInCustomer {
-    SignedInCustomer { id: customer_id_of(by) else fail error.forbidden() }
+  fn admit(take by: SignedIn<User>, _given: (), edit tx: Tx) -> SignedInCustomer {
+    admit_only([:customer], by, edit tx)
+    :customer(holder) = by.id else panic("only a customer has that role")
+    SignedInCustomer { id: holder.id }
   }
 }
 
@@ -104,11 +144,11 @@ pub check AccountReader { pub readonly customer_id: Int }
 
 data InPath { id: Int }
 
-pub AccountReader is verbs.Caller<Text> {
+pub AccountReader is verbs.Caller<User> {
   checks = ["not a marketer", "not another customer"]
-  fn admit(take by: SignedIn<Text>, given: InPath, edit tx: Tx) -> AccountReader {
-    admit_only([:customer, :billing, :admin], by)
-    if by.role == Int(Role.customer) and customer_id_of(by) != given.id { fail error.not_found() }
+  fn admit(take by: SignedIn<User>, given: InPath, edit tx: Tx) -> AccountReader {
+    admit_only([:customer, :billing, :admin], by, edit tx)
+    if by.id is :customer(holder) and holder.id != given.id { fail error.not_found() }
     customer_id =
       error.found(tx.one<Int>("select id from {Customers.rows()} where id = {given.id}"))
     AccountReader { customer_id }
@@ -151,7 +191,7 @@ pub type Plans {}
 Plans is tables.Shared { name = "plan" }
 
 pub fn plans_to_set(_: Marketer) -> sql.Writable<Plans, sql.Everyone> { Plans.rows() }
-pub fn plans_to_show(_: Staff<Text>) -> sql.Rows<Plans> { Plans.rows().read_only() }
+pub fn plans_to_show(_: AnyStaff) -> sql.Rows<Plans> { Plans.rows().read_only() }
 pub fn plans_to_apply(_: Billing) -> sql.Rows<Plans> { Plans.rows().read_only() }
 
 pub type Purchases {}

@@ -8,11 +8,11 @@ import server/http { Created }
 import server/row
 import server/row_ids { Id }
 import server/verbs { Verbs }
-import ./access { Billing, Customers, SignedInCustomer }
+import ./access { Billing, Customers, SignedInCustomer, User }
 import ./inputs { Name, Paging }
 import ./rewards { Referrer }
 
-pub fn add_routes(edit router: http.Router<Text>) {
+pub fn add_routes(edit router: http.Router<User>) {
   router.change("POST /customers", add_customer)
   router.read("GET /customers", list_customers)
   router.read("GET /customers/:id", show_customer)

@@ -8,7 +8,7 @@ import system
 import server/config
 import server/db { Db, Tx }
 import server/http
-import ./access { Role }
+import ./access { User }
 import ./customers
 import ./database
 import ./plans
@@ -18,7 +18,7 @@ import ./reports
 import ./staff
 import ./statements
 
-fn add_routes(edit router: http.Router<Text>) {
+fn add_routes(edit router: http.Router<User>) {
   staff.add_routes(edit router)
   customers.add_routes(edit router)
   plans.add_routes(edit router)
@@ -39,7 +39,7 @@ fn main() {
     fail config.invalid("ADMIN_TOKEN", "it's under 16 bytes, so it could be guessed")
   }
 
-  http_config = http.Config { max_body: 65_536, staff_role: Int(Role.marketer) }
+  http_config = http.Config { max_body: 65_536 }
 
   // Check the settings first, since a migration can't be undone.
   http_config.validate(host)

@@ -4,14 +4,14 @@ import error
 import json { Json }
 import sql { Row }
 import server/db { Page, Tx }
-import server/http { Created, Staff }
+import server/http { Created }
 import server/row
 import server/verbs { Verbs }
-import ./access { Billing, Marketer }
+import ./access { AnyStaff, Billing, Marketer, User }
 import ./inputs { Paging }
 import ./rewards { Terms }
 
-pub fn add_routes(edit router: http.Router<Text>) {
+pub fn add_routes(edit router: http.Router<User>) {
   router.change("POST /plans", add_plan)
   router.read("GET /plans", list_plans)
 }
@@ -28,7 +28,7 @@ fn add_plan(marketer: Marketer, edit tx: Tx, terms: Terms) -> Created<Plan> {
     """)))
 }
 
-fn list_plans(staff: Staff<Text>, paging: Paging) -> Page<Plan> {
+fn list_plans(staff: AnyStaff, paging: Paging) -> Page<Plan> {
   db.page<Plan>(access.plans_to_show(staff), "id desc", paging.page())
 }
 

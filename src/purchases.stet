@@ -9,14 +9,14 @@ import server/http { Created }
 import server/row
 import server/row_ids { Id }
 import server/verbs { Verbs }
-import ./access { Billing, Purchases }
+import ./access { Billing, Purchases, User }
 import ./calendar { Period }
 import ./customers
 import ./inputs { Reference }
 import ./plans
 import ./rewards { Cents, PositiveCents, Referrer, Terms }
 
-pub fn add_routes(edit router: http.Router<Text>) {
+pub fn add_routes(edit router: http.Router<User>) {
   router.change("POST /purchases", post_purchase)
   router.query("GET /purchases/:id", show_purchase)
 }

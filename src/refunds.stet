@@ -9,13 +9,13 @@ import server/http { Created }
 import server/row
 import server/row_ids { Id }
 import server/verbs { Verbs }
-import ./access { Billing, Refunds }
+import ./access { Billing, Refunds, User }
 import ./calendar
 import ./inputs { Paging, Reference }
 import ./purchases { Purchase }
 import ./rewards { PositiveCents }
 
-pub fn add_routes(edit router: http.Router<Text>) {
+pub fn add_routes(edit router: http.Router<User>) {
   router.change("POST /purchases/:id/refunds", post_refund)
   router.query("GET /purchases/:id/refunds", list_refunds)
 }

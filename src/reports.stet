@@ -6,11 +6,11 @@ import time { Date }
 import server/db { Page, Tx }
 import server/http
 import server/verbs { Verbs }
-import ./access { Marketer }
+import ./access { Marketer, User }
 import ./calendar
 import ./inputs { Paging }
 
-pub fn add_routes(edit router: http.Router<Text>) {
+pub fn add_routes(edit router: http.Router<User>) {
   router.query("GET /reports/invitations", rank_invitations)
 }
 

@@ -58,3 +58,13 @@ test "a purchase whose body arrives after its sender's token was revoked is refu
     expect admin().get("/purchases/1").status() == 404
   })
 }
+
+test "a write that's sent again under a new token isn't done twice" {
+  with_server(() => {
+    bea = hire("Bea", "billing")
+    first = bea.with_header("idempotency-key", "ann").post("/customers", `{"name":"Ann"}`)
+    renewed = helpers.with_token("Bea", admin().post("/staff/1/token", "").text_at("token"))
+    again = renewed.with_header("idempotency-key", "ann").post("/customers", `{"name":"Ann"}`)
+    expect first.status() == 201 and again.body == first.body
+  })
+}

@@ -7,11 +7,11 @@ import time { YearMonth }
 import server/db { Page, Tx }
 import server/http
 import server/verbs { Verbs }
-import ./access { AccountReader }
+import ./access { AccountReader, User }
 import ./calendar
 import ./inputs { Paging }
 
-pub fn add_routes(edit router: http.Router<Text>) {
+pub fn add_routes(edit router: http.Router<User>) {
   router.query("GET /customers/:id/statements/:month", show_statement)
 }
 
