@@ -58,6 +58,22 @@ test "a reward is released at the very moment that its refund period ends" {
   })
 }
 
+test "a clock that's set back doesn't show a reversal without the release that it came out of" {
+  with_stopped_clock(() => {
+    set_plan()
+    _ = add_chain(["Ann", "Bo"])
+    ends = moment(buy("p1", 2).text_at("refund_period_ends_at"))
+    set_clock(ends + 1s)
+    _ = refund("r1", 1, 2000)
+
+    set_clock(ends - 1s)
+    expect balance(anns("2027-03"), "closing") == (500, 0)
+    expect lines(anns("2027-03")) == ["awarded 500"]
+    set_clock(ends + 1s)
+    expect balance(anns("2027-03"), "closing") == (0, 400)
+  })
+}
+
 test "what happens at midnight on the first is in the new month" {
   with_stopped_clock(() => {
     set_plan(Terms { ..usual_terms, monthly_cap_cents: 700, refund_days: 31 })
