@@ -61,8 +61,14 @@ fn Sale.left_after(self, customer: Int, refund_count: Int) -> Int {
   awarded * (@cents - @refunds[..refund_count].sum(refund => refund.cents)) / @cents
 }
 
+// The clock can be set back, so the refunds' times may be in any order.
 fn Sale.left_before(self, customer: Int, moment: Moment) -> Int {
-  @left_after(customer, @refunds.count(refund => refund.at < moment))
+  var left = @left_after(customer, 0)
+  for index, refund in @refunds {
+    if refund.at < moment { left -= @loss(customer, index) }
+  }
+
+  left
 }
 
 fn Sale.loss(self, customer: Int, refund_index: Int) -> Int {
@@ -134,6 +140,7 @@ pub type Action =
   | wait(Days)
   | wait_for_release(u8, Offset)
   | wait_for_month(Offset)
+  | set_clock_back(Days)
 
 data Receipt is Json { pool_cents: Int, refund_period_ends_at: Moment, rewards: List<Award> }
 
@@ -159,7 +166,7 @@ pub fn Model.apply(edit self, reference: Str, action: Action) -> Answer {
       (at, now) = (@pick(which), @now)
       edit sale = @sales[at]
       if sale.refunded() + sale.part(tenths) > sale.cents { return :refused }
-      sale.refunds.push(Refund { at: now, cents: sale.part(tenths) })
+      sale.refunds.push(Refund { at: max(now, sale.at), cents: sale.part(tenths) })
       lost = sale.awards.map(award => {
         (award.customer_id, sale.loss(award.customer_id, sale.refunds.size - 1))
       })
@@ -180,6 +187,7 @@ pub fn Model.apply(edit self, reference: Str, action: Action) -> Answer {
     :wait_for_release(which, offset) =>
       @now = max(@now, @sales[@pick(which)].safe_at + 1us * offset)
     :wait_for_month(offset) => @now = start_of(after(month_of(@now))) + 1us * offset
+    :set_clock_back(days) => @now = max(@now - 24h * days, start_of(first_month))
   }
 
   :done
@@ -206,7 +214,8 @@ pub fn Model.send(self, reference: Str, action: Action) -> Answer {
     }
     :set_active(customer, is_active) => helpers.set_active(customer, is_active)
     :set_plan(index) => helpers.set_plan(plans[index])
-    :wait(_) | :wait_for_release(_, _) | :wait_for_month(_) => helpers.set_clock(@now)
+    :wait(_) | :wait_for_release(_, _) | :wait_for_month(_) | :set_clock_back(_) =>
+      helpers.set_clock(@now)
   }
 
   :done
@@ -310,6 +319,9 @@ pub fn Model.check_statements(self, month: YearMonth = first_month) {
       shown.lines = Lines { items: shown.lines.items + page.lines.items, next: page.lines.next }
     }
 
+    // Whatever the model says, no line is from the future, and no balance is below zero.
+    expect shown.lines.items.all(line => line.at <= @now)
+    expect [shown.opening, shown.closing].all(at => min(at.held_cents, at.released_cents) >= 0)
     expect shown == @statement(customer, month)
   }
 }
@@ -386,7 +398,7 @@ fn compare(actions: [Action]) {
     model.take_step("first", :buy(5, 9999))
     for at, action in actions {
       model.take_step("step {at}", action)
-      if action is :wait_for_release(_, _) {
+      if action is :wait_for_release(_, _) | :set_clock_back(_) {
         model.check_statements(month_of(model.now))
         expect shown_report() == model.report()
       }
@@ -436,6 +448,21 @@ test "the server agrees with a plain model over a busy spring" {
     :refund(7, 9),
     :move(3, none),
     :buy(5, 1),
+    :wait(35),
+  ])
+}
+
+test "the server agrees with a plain model when the clock is set back over each kind of line" {
+  compare([
+    :wait(5),
+    :buy(4, 20_000),
+    :refund(0, 1),
+    :wait(26),
+    :refund(0, 2),
+    :set_clock_back(2),
+    :refund(0, 3),
+    :set_clock_back(27),
+    :refund(1, 5),
     :wait(35),
   ])
 }
