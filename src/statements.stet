@@ -32,10 +32,11 @@ data Line is Row {
 
 Line is Json { skip reversal }
 
-// All that has happened to a customer's rewards by `now`.
+// All that has happened to a customer's rewards by `now`. It isn't only a release that can be later
+// than that, since the clock may have been set back.
 fn history(reader: AccountReader, now: Moment) -> sql.Rows<Line> {
   (rewards, reversals) = (access.account_rewards(reader), access.account_reversals(reader))
-  """
+  lines: sql.Rows<Line> = """
     select awarded_at as at, 'awarded' as kind, reward_id, 0::bigint as reversal,
       level, cents, releases_at
     from {rewards} reward
@@ -53,9 +54,10 @@ fn history(reader: AccountReader, now: Moment) -> sql.Rows<Line> {
       union all
       select reward_id, level, releases_at, -cents from {reversals} undone
       where posted_at < releases_at) held
-    where releases_at <= {now}
     group by reward_id, level, releases_at having sum(cents) > 0
     """
+
+  lines.where("at <= {now}")
 }
 
 data Balance is Json { held_cents: Int = 0, released_cents: Int = 0 }
