@@ -6,11 +6,14 @@ SPEC.md doesn't settle these. Each has the answer that the program gives today.
 - **May a refund come after the refund period?** Yes. The money has gone back to the buyer either way, so the refund is recorded, and its reversals come out of rewards that were already released.
 - **Who gets an inactive customer's share?** The next active customer up the chain. An inactive customer doesn't use up a level.
 - **Who gets what a monthly cap cuts off?** Nobody. It isn't passed up the chain or carried into the next month.
-- **Does a reversal make room under the cap again?** Yes, in the month of the purchase. Otherwise a buyer could use up a referrer's cap by buying and refunding. Rewards that the cap had already cut aren't topped up.
+- **Does a reversal make room under the cap again?** Yes, in the month of the purchase, but only for later purchases. Rewards that the cap had already cut aren't topped up. So a buyer who fills a referrer's cap and is then refunded costs them the rewards for every purchase in between.
 - **What is an "original invitation"?** The top link of the buyer's chain on the day of the purchase: the invitation made by someone whom nobody invited.
 - **What is "lasting revenue"?** Purchases whose refund period has ended, less their refunds.
 - **May a customer work something out from their own rewards?** Yes. A statement shows each reward's time, level and cents. So someone who invited one person can tell who bought, and someone who knows the rates can estimate the price.
-- **How are rewards paid out?** They aren't, here. A statement's released balance is all that the customer has earned for good, and paying it is another system's job.
+- **How are rewards paid out?** They aren't, here. Paying a statement's released balance is another system's job. A late refund can still lower that balance, so that system has to be able to recover what it has paid.
+- **Should a customer's token end when the member of staff who issued it leaves?** No, since that would lock out the customers. But someone who kept a copy can read that customer's statements until it's replaced, and nothing records who issued it.
+- **Should the report's pages be of one moment?** They aren't. Each page ranks the invitations afresh, so one that rises past the pages already read is left out, and one that falls may be shown twice.
+- **How many rewards may one customer get in a month?** Any number that fits under the cap. But each purchase adds up its earners' rewards for the month, so it takes about 7 ms at first, 40 ms after 50,000 and 140 ms after 200,000. Purchases with an earner in common take turns.
 
 ## What must always hold
 1. The rewards for a purchase never add up to more than its pool, in whole cents.
@@ -36,5 +39,5 @@ SPEC.md doesn't settle these. Each has the answer that the program gives today.
 - Changing a customer's referrer moves everyone below them too, for later purchases only.
 - A statement doesn't say who bought or for how much, and shows nothing that hasn't happened yet. A reversal is in the month of its refund.
 - A statement's `reward_id` counts that customer's own rewards from 1. Billing staff see it as the reward's `number` in a purchase.
-- The report leaves out purchases by customers whom nobody invited. Ties go to the invitation with more pending revenue.
+- The report leaves out purchases by customers whom nobody invited, and its `buyers` includes those who were refunded in full. Ties go to the invitation with more pending revenue.
 - No customer, purchase, reward, refund or plan can be deleted, and only a customer can be edited.

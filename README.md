@@ -63,12 +63,12 @@ A `reference` is the billing system's own id. Sending one again gives the same p
 The numbers are those of the rules in NOTES.md.
 
 ### Proved
-These hold for every input to a function on plain values. No proof sees SQL, so each stops at what's read from the database and what's saved to it.
+These hold for every input to a function on plain values. No proof covers the SQL, or the handlers that give these functions their inputs and save their answers.
 - A pool is the plan's part of the price, up to its limit. Each level gets its share, rounded down and cut to the room under the cap, and the rewards never add up to more than the pool (1).
 - The levels go to the nearest active customers of the chain that was read, in order. No reward takes a customer past the cap, given what they were found to have earned that month (4).
 - However a refund is split up, a reward loses the refunded part of itself, rounded up to a cent. It never loses more than was awarded, and a full refund takes it all (2).
 - The original invitation is the top link of the chain that was read.
-- Given the sums of each kind of line, a statement's totals and balances are right, and no cent appears or vanishes between its opening and its closing. Finding the lines and summing them is only tested.
+- Given the sums of each kind of line, a statement's totals and balances are right, and no cent appears or vanishes between its opening and its closing. Finding the lines, summing them, and that no balance is below zero are only tested.
 
 The first three are in src/rewards.stet, which is also proved not to overflow.
 
@@ -84,11 +84,12 @@ It refuses these at run time, whichever program writes (src/database.stet and sr
 
 Where that stops:
 - The checks against the plan, the chain and the cap are made as a row is added, so rows from before those checks existed weren't put through them.
-- It doesn't notice a reward that's too small or left out, a wrong original invitation, a refund's date, or which refund a reversal is listed under.
+- It doesn't notice a reward that's too small or left out, a wrong original invitation, a refund's date, or which refund a reversal is listed under. A refund that another program dates before its purchase makes the statements in between show a negative balance.
+- The checks catch mistakes, and not a writer who sets out to get round them. One can pass the cap, for example, by marking rewards as reversed for part of a transaction.
 - Another program has to add rewards in a serializable transaction. The tables' owner can switch the checks off, as loading past purchases requires.
 
 ### Only tested
-- **Exact answers.** Random histories are compared with a plain model: each purchase's rewards and levels, each refund's reversals, every month's whole statement, and the report's columns, order and dates.
+- **Exact answers.** Random histories are compared with a plain model: each purchase's rewards and levels, each refund's reversals, every month's whole statement, and the report's columns, order and dates. The clock is set back in some of them.
 - **When a reward shows as released (5).** Statements, refunds and the report are tried at the very moment, and a microsecond before it. So are the ends of months and days.
 - **Who may call what, and what a customer can learn (7).** Customers with equal rewards get the same statements, cursors included, whoever bought and for how much. No route's reply to a customer changes with a purchase that rewarded only someone else.
 - **That an ended token stops working (8).** Each role tries each of its routes while its token is replaced or revoked.
