@@ -17,12 +17,20 @@ pub fn add_routes(edit router: http.Router<User>) {
   router.read("GET /customers", list_customers)
   router.read("GET /customers/:id", show_customer)
   router.change("PUT /customers/:id/active", set_active)
+  router.change("PUT /customers/:id/payouts-paused", set_payouts_paused)
   router.change("PUT /customers/:id/referrer", set_referrer)
   router.change("POST /customers/:id/token", replace_token, key: :ignored)
   router.read("GET /me", show_self)
 }
 
-data Customer is Row { id: Id<Customers>, name: Text, referrer_id: Int?, is_active: Bool }
+data Customer is Row {
+  id: Id<Customers>,
+  name: Text,
+  referrer_id: Int?,
+  is_active: Bool,
+  payouts_paused: Bool,
+}
+
 Customer is Json { writes_null = true }
 
 // Fails with 422 if a request's body names a customer who isn't there.
@@ -59,6 +67,15 @@ data Activity is Json { is_active: Bool }
 fn set_active(billing: Billing, edit tx: Tx, id: Int, new: Activity) -> Customer {
   error.found(tx.execute_one<Customer>("""
     update {access.customers(billing)} set is_active = {new.is_active} where id = {id} returning *
+    """))
+}
+
+data Pause is Json { payouts_paused: Bool }
+
+fn set_payouts_paused(billing: Billing, edit tx: Tx, id: Int, new: Pause) -> Customer {
+  error.found(tx.execute_one<Customer>("""
+    update {access.customers(billing)} set payouts_paused = {new.payouts_paused}
+    where id = {id} returning *
     """))
 }
 

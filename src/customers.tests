@@ -10,15 +10,32 @@ test "billing staff record who invited whom, and who is active" {
   with_server(() => {
     bea = hire("Bea", "billing")
     ann = bea.post("/customers", `{"name":"Ann"}`)
-    expect ann.body == `{"id":1,"name":"Ann","referrer_id":null,"is_active":true}`
+    expect ann.body
+      == `{"id":1,"name":"Ann","referrer_id":null,"is_active":true,"payouts_paused":false}`
     expect bea.post("/customers", `{"name":"Bo","referrer_id":1}`).status() == 201
     expect bea.put("/customers/2/active", `{"is_active":false}`).status() == 200
-    expect bea.get("/customers/2").body == `{"id":2,"name":"Bo","referrer_id":1,"is_active":false}`
+    expect bea.get("/customers/2").body
+      == `{"id":2,"name":"Bo","referrer_id":1,"is_active":false,"payouts_paused":false}`
     expect bea.get("/customers").int_at("items.size") == 2
 
     expect bea.get("/customers/3").status() == 404
     expect bea.put("/customers/3/active", `{"is_active":false}`).status() == 404
     expect hire("Max", "marketer").post("/customers", `{"name":"Cy"}`).status() == 403
+  })
+}
+
+test "billing staff pause a customer's payouts, and lift the pause" {
+  with_server(() => {
+    _ = add_chain(["Ann", "Bo"])
+    (bea, path) = (hire("Bea", "billing"), "/customers/1/payouts-paused")
+    paused = bea.put(path, `{"payouts_paused":true}`)
+    expect paused.json_at("payouts_paused") == "true" and paused.json_at("is_active") == "true"
+    expect bea.get("/customers/1").body == paused.body
+    expect bea.get("/customers/2").json_at("payouts_paused") == "false"
+
+    expect bea.put(path, `{}`).status() == 400
+    expect bea.put("/customers/3/payouts-paused", `{"payouts_paused":true}`).status() == 404
+    expect bea.put(path, `{"payouts_paused":false}`).json_at("payouts_paused") == "false"
   })
 }
 

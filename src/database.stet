@@ -231,5 +231,9 @@ pub Migrations is db.Schema {
         """,
     ),
     db_rules.on_update("reward_keeps_number", "reward", "new.number = old.number"),
+    db.step(
+      "add_payouts_paused",
+      "alter table customer add payouts_paused boolean not null default false",
+    ),
   ]
 }

@@ -69,6 +69,11 @@ pub fn set_active(id: Int, is_active: Bool) {
   expect admin().put("/customers/{id}/active", body).status() == 200
 }
 
+pub fn set_paused(id: Int, is_paused: Bool) {
+  body = json.object().put("payouts_paused", is_paused).finish()
+  expect admin().put("/customers/{id}/payouts-paused", body).status() == 200
+}
+
 pub fn move_under(id: Int, referrer_id: Int?) -> Reply {
   value = if referrer_id is some(referrer) { "{referrer}" } else { "null" }
   admin().put("/customers/{id}/referrer", "\{\"referrer_id\":{value}}")

@@ -31,6 +31,7 @@ const routes: List<(Text, Text, Text)> = [
   ("GET", "/customers", "bea"),
   ("GET", "/customers/1", "bea"),
   ("PUT", "/customers/1/active", "bea"),
+  ("PUT", "/customers/1/payouts-paused", "bea"),
   ("PUT", "/customers/1/referrer", "bea"),
   ("POST", "/customers/2/token", "bea"),
   ("POST", "/purchases", "bea"),
@@ -101,6 +102,7 @@ fn set_up_customer(name: Str) -> Customer {
   purchase_id = buy("{name}'s purchase", chain[1]).int_at("id")
   _ = refund("{name}'s refund", purchase_id, 1000)
   _ = (helpers.move_under(chain[1], chain[0]), helpers.set_active(chain[0], true))
+  helpers.set_paused(chain[0], false)
 
   customer = helpers.as_customer(name, chain[0])
   path = "/customers/{chain[0]}/statements/2027-03"
@@ -116,6 +118,7 @@ fn set_up_customer(name: Str) -> Customer {
       "/customers",
       "/customers/:id",
       "/customers/:id/active",
+      "/customers/:id/payouts-paused",
       "/customers/:id/referrer",
       "/customers/:id/token",
     ],
