@@ -267,3 +267,13 @@ pub fn account_reversals(reader: AccountReader) -> sql.Rows<AccountReversal> {
     where reward.reversed_cents > 0
     """
 }
+
+pub type PayoutRuns {}
+PayoutRuns is tables.Shared { name = "payout_run" }
+
+pub fn payout_runs(_: Billing) -> sql.Writable<PayoutRuns, sql.Everyone> { PayoutRuns.rows() }
+
+pub type Payouts {}
+Payouts is tables.Shared { name = "payout" }
+
+pub fn payouts(_: Billing) -> sql.Writable<Payouts, sql.Everyone> { Payouts.rows() }

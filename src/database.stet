@@ -3,6 +3,7 @@ import server/db
 import server/db_rules
 import server/idempotency_sql
 import ./award_rules
+import ./payout_rules
 
 pub type Migrations {}
 
@@ -235,5 +236,31 @@ pub Migrations is db.Schema {
       "add_payouts_paused",
       "alter table customer add payouts_paused boolean not null default false",
     ),
+    db.step(
+      "create_payout",
+      """
+        create table payout_run (
+          id bigserial primary key,
+          reference text not null unique,
+          minimum_cents bigint not null check (minimum_cents > 0),
+          posted_at timestamptz not null,
+          payout_count bigint not null default 0,
+          total_cents bigint not null default 0,
+          unique (id, posted_at));
+
+        create table payout (
+          id bigserial primary key,
+          run_id bigint not null,
+          paid_at timestamptz not null,
+          customer_id bigint not null references customer,
+          number bigint not null,
+          cents bigint not null check (cents > 0),
+          returned_at timestamptz check (returned_at >= paid_at),
+          foreign key (run_id, paid_at) references payout_run (id, posted_at),
+          unique (run_id, customer_id),
+          unique (customer_id, number))
+        """,
+    ),
+    payout_rules.take_turns_to_pay,
   ]
 }

@@ -1,6 +1,6 @@
 // What the scenes share. A scene runs the real server beside an empty database, on a simulated
 // network, and on a clock that starts on 2027-03-01 just after 09:00 UTC.
-import json
+import json { Json }
 import keys { FakeKeys }
 import time
 import server/db { Schema }
@@ -120,6 +120,25 @@ pub fn skip_to(timestamp: Str) {
 pub fn refund(reference: Str, purchase_id: Int, cents: Int) -> Reply {
   body = json.object().put("reference", reference).put("amount_cents", cents).finish()
   admin().post("/purchases/{purchase_id}/refunds", body)
+}
+
+pub fn pay_out(reference: Str, minimum_cents: Int = 1) -> Reply {
+  body = json.object().put("reference", reference).put("minimum_cents", minimum_cents).finish()
+  admin().post("/payout-runs", body)
+}
+
+pub data Payout { id: Int, customer_id: Int, number: Int, cents: Int, returned_at: Moment? }
+data Payouts is Json { items: List<Payout>, next: Text? = none }
+
+// Reads a run's payouts, two at a time.
+pub fn payouts_of(run_id: Int) -> List<Payout> {
+  var payouts = List<Payout>(), next = ""
+  loop {
+    reply = admin().get("/payout-runs/{run_id}/payouts?limit=2&after={next}")
+    page = json.decode_strict<Payouts>(reply.body)
+    payouts.extend(page.items)
+    next = page.next else return payouts
+  }
 }
 
 pub fn as_customer(name: Str, id: Int) -> TestClient {

@@ -3,7 +3,7 @@ import server/owned
 
 pub type Name = Text where 1 <= it.char_count() <= 200
 
-// The billing system's own id for a purchase or a refund.
+// The billing system's own id for a purchase, a refund or a payout run.
 pub type Reference = Text where 1 <= it.char_count() <= 200
 
 // A list's `after` and `limit`, from the query string.

@@ -11,6 +11,7 @@ import server/http
 import ./access { User }
 import ./customers
 import ./database
+import ./payouts
 import ./plans
 import ./purchases
 import ./refunds
@@ -24,6 +25,7 @@ fn add_routes(edit router: http.Router<User>) {
   plans.add_routes(edit router)
   purchases.add_routes(edit router)
   refunds.add_routes(edit router)
+  payouts.add_routes(edit router)
   statements.add_routes(edit router)
   reports.add_routes(edit router)
   router.health("/healthz", () => true)
@@ -45,7 +47,7 @@ fn main() {
   http_config.validate(host)
 
   // Transactions behave as if they ran one at a time, across all copies of the server. So what a
-  // handler has checked is still true when it commits.
+  // handler has checked is still true when it commits. A payout run is the one exception.
   var opened = db.open_from_settings(db.all_serializable())
   opened.migrate<database.Migrations>()
 

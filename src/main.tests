@@ -38,6 +38,9 @@ const routes: List<(Text, Text, Text)> = [
   ("GET", "/purchases/1", "bea"),
   ("POST", "/purchases/1/refunds", "bea"),
   ("GET", "/purchases/1/refunds", "bea"),
+  ("POST", "/payout-runs", "bea"),
+  ("GET", "/payout-runs", "bea"),
+  ("GET", "/payout-runs/1/payouts", "bea"),
   ("POST", "/plans", "max"),
   ("GET", "/plans", "max bea"),
   ("GET", "/reports/invitations", "max"),
@@ -103,6 +106,7 @@ fn set_up_customer(name: Str) -> Customer {
   _ = refund("{name}'s refund", purchase_id, 1000)
   _ = (helpers.move_under(chain[1], chain[0]), helpers.set_active(chain[0], true))
   helpers.set_paused(chain[0], false)
+  _ = helpers.pay_out("{name}'s run")
 
   customer = helpers.as_customer(name, chain[0])
   path = "/customers/{chain[0]}/statements/2027-03"
@@ -114,6 +118,7 @@ fn set_up_customer(name: Str) -> Customer {
       "/staff/*",
       "/plans",
       "/purchases/*",
+      "/payout-runs/*",
       "/reports/*",
       "/customers",
       "/customers/:id",

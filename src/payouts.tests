@@ -1,0 +1,113 @@
+import keys { KeyChecks }
+import tasks
+import server/scenarios { Reply }
+import ./helpers {
+  add_chain, admin, buy, moment, pay_out, refund, set_clock, set_plan, shares, usual_terms,
+  with_stopped_clock,
+}
+import ./rewards { Terms }
+
+with scenarios
+with Keys, KeyChecks = helpers.fake_keys()
+
+const ann = 1
+const bo = 2
+const cy = 3
+
+// Takes a month and a day of 2027, such as "03-31".
+fn noon(day: Str) -> Moment { moment("2027-{day}T12:00:00Z") }
+
+// Ann invited Bo, who invited Cy. His purchase on 1 March awards Bo 500 and Ann 300.
+fn with_purchase(terms: Terms, scene: fn()) {
+  with_stopped_clock(() => {
+    set_plan(terms)
+    _ = add_chain(["Ann", "Bo", "Cy"])
+    set_clock(noon("03-01"))
+    expect shares(buy("p1", cy)) == [(bo, 500), (ann, 300)]
+    scene()
+  })
+}
+
+const released_at_once = Terms { ..usual_terms, refund_days: 0 }
+
+// Returns the customer, the number and the cents of each of a run's payouts.
+fn paid(run: Reply) -> List<(Int, Int, Int)> {
+  expect run.status() == 201
+  payouts = helpers.payouts_of(run.int_at("id"))
+  expect run.int_at("payout_count") == payouts.size
+  expect run.int_at("total_cents") == payouts.sum(payout => payout.cents)
+  payouts.map(payout => (payout.customer_id, payout.number, payout.cents))
+}
+
+test "a run pays what's been released to those who are owed its minimum, once" {
+  with_purchase(usual_terms, () => {
+    set_clock(noon("03-31") - 1us)
+    expect paid(pay_out("a")).is_empty()
+
+    set_clock(noon("03-31"))
+    run = pay_out("b", 500)
+    expect paid(run) == [(bo, 1, 500)] and moment(run.text_at("posted_at")) == noon("03-31")
+    expect run.text_at("reference") == "b" and run.int_at("minimum_cents") == 500
+    expect admin().get("/payout-runs/2/payouts").json_at("items.0")
+      == `{"id":1,"customer_id":2,"number":1,"cents":500,"returned_at":null}`
+
+    expect pay_out("b", 500).body == run.body and paid(pay_out("a")).is_empty()
+    refused = pay_out("b")
+    expect refused.status() == 409 and refused.text_at("code") == "reference_used"
+    expect paid(pay_out("c", 301)).is_empty() and paid(pay_out("d")) == [(ann, 1, 300)]
+  })
+}
+
+test "later releases clear a debt before anything more is paid" {
+  with_purchase(released_at_once, () => {
+    _ = (pay_out("a"), refund("r1", 1, 5000), buy("p2", cy, 4000))
+    expect paid(pay_out("b")).is_empty()
+    _ = buy("p3", cy, 2000)
+    expect paid(pay_out("c")) == [(ann, 2, 30), (bo, 2, 50)]
+  })
+}
+
+test "a run pays an inactive customer, and passes over a paused one, who still earns" {
+  with_purchase(released_at_once, () => {
+    helpers.set_active(ann, false)
+    helpers.set_paused(bo, true)
+    expect paid(pay_out("a")) == [(ann, 1, 300)]
+    expect shares(buy("p2", cy)) == [(bo, 500)] and paid(pay_out("b")).is_empty()
+    helpers.set_paused(bo, false)
+    expect paid(pay_out("c")) == [(bo, 1, 1000)]
+  })
+}
+
+test "runs that are sent together pay each customer once, and make no room under a cap" {
+  with_purchase(Terms { ..released_at_once, monthly_cap_cents: 500 }, () => {
+    runs = simulate(only: [], () => tasks.map_index(10, at => pay_out("run {at}")))
+    expect runs.flat_map(run => paid(run)) == [(ann, 1, 300), (bo, 1, 500)]
+    expect shares(buy("p2", cy)) == [(ann, 200)]
+  })
+}
+
+test "copies of one run that are sent together get the same answer" {
+  with_purchase(released_at_once, () => {
+    runs = simulate(only: [], () => tasks.map_index(3, _ => pay_out("a")))
+    expect runs.all(run => run.body == runs[0].body) and paid(runs[0]).size == 2
+  })
+}
+
+test "runs are listed newest first, in pages" {
+  with_purchase(released_at_once, () => {
+    runs = [pay_out("a"), pay_out("b"), pay_out("c")]
+    first = admin().get("/payout-runs?limit=2")
+    expect first.json_at("items") == "[{runs[2].body},{runs[1].body}]"
+    rest = admin().get("/payout-runs?after={first.text_at("next")}")
+    expect rest.json_at("items") == "[{runs[0].body}]"
+  })
+}
+
+test "a run needs a reference and a minimum of at least a cent" {
+  with_purchase(released_at_once, () => {
+    expect pay_out("a", 0).status() == 400 and pay_out("").status() == 400
+    expect admin().post("/payout-runs", `{"reference":"a"}`).status() == 400
+    expect admin().get("/payout-runs/1/payouts").status() == 404
+    expect paid(pay_out("a", Int.max_value())).is_empty()
+  })
+}
