@@ -5,6 +5,7 @@ import server/access_test { Customer }
 import server/request_search
 import server/scenarios { Call, Reply, TestClient }
 import ./helpers { add_chain, admin, buy, hire, refund, set_plan, shares, with_server }
+import ./rewards { Terms }
 
 with scenarios
 with Keys, KeyChecks = helpers.fake_keys()
@@ -41,6 +42,7 @@ const routes: List<(Text, Text, Text)> = [
   ("POST", "/payout-runs", "bea"),
   ("GET", "/payout-runs", "bea"),
   ("GET", "/payout-runs/1/payouts", "bea"),
+  ("POST", "/payouts/1/return", "bea"),
   ("POST", "/plans", "max"),
   ("GET", "/plans", "max bea"),
   ("GET", "/reports/invitations", "max"),
@@ -98,15 +100,17 @@ test "no route serves a request that's finished after its token was replaced or 
   })
 }
 
-// Each customer has invited someone, who made a purchase that was partly refunded.
+// Each customer has invited someone, who made a purchase that was partly refunded. What was left of
+// the reward was paid out, and returned.
 fn set_up_customer(name: Str) -> Customer {
-  set_plan()
+  set_plan(Terms { ..helpers.usual_terms, refund_days: 0 })
   chain = add_chain([name, "{name}'s friend"])
   purchase_id = buy("{name}'s purchase", chain[1]).int_at("id")
   _ = refund("{name}'s refund", purchase_id, 1000)
   _ = (helpers.move_under(chain[1], chain[0]), helpers.set_active(chain[0], true))
   helpers.set_paused(chain[0], false)
-  _ = helpers.pay_out("{name}'s run")
+  run_id = helpers.pay_out("{name}'s run").int_at("id")
+  _ = helpers.send_back(admin().get("/payout-runs/{run_id}/payouts").int_at("items.0.id"))
 
   customer = helpers.as_customer(name, chain[0])
   path = "/customers/{chain[0]}/statements/2027-03"
@@ -119,6 +123,7 @@ fn set_up_customer(name: Str) -> Customer {
       "/plans",
       "/purchases/*",
       "/payout-runs/*",
+      "/payouts/*",
       "/reports/*",
       "/customers",
       "/customers/:id",

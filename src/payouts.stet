@@ -1,5 +1,5 @@
 // Billing staff start a run, which decides and records a payout for each customer who is owed
-// enough. The bank moves the money.
+// enough. The bank moves the money, and may send a payout back.
 import error
 import json { Json }
 import sql { Row }
@@ -15,6 +15,7 @@ pub fn add_routes(edit router: http.Router<User>) {
   router.write("POST /payout-runs", post_run)
   router.read("GET /payout-runs", list_runs)
   router.query("GET /payout-runs/:id/payouts", list_payouts)
+  router.change("POST /payouts/:id/return", return_payout)
 }
 
 type Minimum = Int where it >= 1
@@ -38,6 +39,16 @@ fn list_runs(billing: Billing, paging: Paging) -> Page<Run> {
 fn list_payouts(billing: Billing, edit tx: Tx, id: Int, paging: Paging) -> Page<Payout> {
   run = error.found(tx.find<Run>(access.payout_runs(billing), id))
   tx.page<Payout>(access.payouts(billing).where("run_id = {run.id}"), "customer_id", paging.page())
+}
+
+// Even if the clock has been set back, a statement mustn't show a return before its payout.
+fn return_payout(billing: Billing, edit tx: Tx, id: Int) -> Payout {
+  payouts = access.payouts(billing)
+  tx.execute("""
+    update {payouts} set returned_at = greatest(now(), paid_at)
+    where id = {id} and returned_at is null
+    """)
+  error.found(tx.find<Payout>(payouts, id))
 }
 
 data NewRun is Json { reference: Reference, minimum_cents: Minimum }
@@ -93,7 +104,8 @@ fn payable(billing: Billing, now: Moment) -> sql.Rows<Payable> {
       select customer_id, 0 as number, cents - reversed_cents as cents, false as is_paused
       from {access.rewards(billing)} where releases_at <= {now}
       union all
-      select customer_id, number, -cents, false from {access.payouts(billing)}
+      select customer_id, number, case when returned_at <= {now} then 0 else -cents end, false
+      from {access.payouts(billing)}
       union all
       select id, 0, 0, true from {access.customers(billing)} where payouts_paused) entry
     group by customer_id having not bool_or(is_paused)

@@ -2,8 +2,8 @@ import keys { KeyChecks }
 import tasks
 import server/scenarios { Reply }
 import ./helpers {
-  add_chain, admin, buy, moment, pay_out, refund, set_clock, set_plan, shares, usual_terms,
-  with_stopped_clock,
+  add_chain, admin, buy, moment, pay_out, refund, send_back, set_clock, set_plan, shares,
+  usual_terms, with_stopped_clock,
 }
 import ./rewards { Terms }
 
@@ -75,6 +75,32 @@ test "a run pays an inactive customer, and passes over a paused one, who still e
     expect shares(buy("p2", cy)) == [(bo, 500)] and paid(pay_out("b")).is_empty()
     helpers.set_paused(bo, false)
     expect paid(pay_out("c")) == [(bo, 1, 1000)]
+  })
+}
+
+test "a returned payout is owed again, once, and its run stays as it was" {
+  with_purchase(released_at_once, () => {
+    run = pay_out("a")
+    set_clock(noon("03-02"))
+    returns = simulate(only: [], () => tasks.map_index(3, _ => send_back(1)))
+    expect returns.all(reply => reply.status() == 200 and reply.body == returns[0].body)
+    expect moment(returns[0].text_at("returned_at")) == noon("03-02")
+    expect admin().get("/payout-runs/1/payouts").json_at("items.0") == returns[0].body
+    expect paid(pay_out("b")) == [(ann, 2, 300)]
+
+    set_clock(noon("03-03"))
+    expect send_back(1).body == returns[0].body and paid(pay_out("c")).is_empty()
+    expect pay_out("a").body == run.body and send_back(4).status() == 404
+  })
+}
+
+test "a return isn't dated before its payout" {
+  with_purchase(usual_terms, () => {
+    set_clock(noon("04-05"))
+    _ = pay_out("a")
+    set_clock(noon("04-04"))
+    expect moment(send_back(1).text_at("returned_at")) == noon("04-05")
+    expect paid(pay_out("b")).is_empty()
   })
 }
 
