@@ -277,3 +277,11 @@ pub type Payouts {}
 Payouts is tables.Shared { name = "payout" }
 
 pub fn payouts(_: Billing) -> sql.Writable<Payouts, sql.Everyone> { Payouts.rows() }
+
+// Like an AccountReward. It leaves out the payout's id and its run.
+pub data AccountPayout is Row { number: Int, cents: Int, paid_at: Moment, returned_at: Moment? }
+
+pub fn account_payouts(reader: AccountReader) -> sql.Rows<AccountPayout> {
+  own = Payouts.rows().where("customer_id = {reader.customer_id}").read_only()
+  "select number, cents, paid_at, returned_at from {own}"
+}

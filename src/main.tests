@@ -101,7 +101,8 @@ test "no route serves a request that's finished after its token was replaced or 
 }
 
 // Each customer has invited someone, who made a purchase that was partly refunded. What was left of
-// the reward was paid out, and returned.
+// the reward was paid out, returned and paid again, so the next customer's runs have nothing to
+// pay.
 fn set_up_customer(name: Str) -> Customer {
   set_plan(Terms { ..helpers.usual_terms, refund_days: 0 })
   chain = add_chain([name, "{name}'s friend"])
@@ -111,6 +112,7 @@ fn set_up_customer(name: Str) -> Customer {
   helpers.set_paused(chain[0], false)
   run_id = helpers.pay_out("{name}'s run").int_at("id")
   _ = helpers.send_back(admin().get("/payout-runs/{run_id}/payouts").int_at("items.0.id"))
+  _ = helpers.pay_out("{name}'s second run")
 
   customer = helpers.as_customer(name, chain[0])
   path = "/customers/{chain[0]}/statements/2027-03"

@@ -240,7 +240,7 @@ type Kind = awarded | released | reversed_after_release | reversed_while_held
 
 data Line { at: Moment, kind: Kind, reward_id: Int, level: Int, cents: Int, releases_at: Moment }
 data Lines { items: List<Line>, next: Text? = none }
-data Balance { held_cents: Int, released_cents: Int }
+data Balance { held_cents: Int, released_cents: Int, owed_cents: Int }
 
 data Statement is Json {
   customer_id: Int,
@@ -249,6 +249,8 @@ data Statement is Json {
   awarded_cents: Int,
   released_cents: Int,
   reversed_cents: Int,
+  paid_cents: Int,
+  returned_cents: Int,
   closing: Balance,
   lines: Lines,
 }
@@ -259,7 +261,7 @@ fn Model.balance(self, customer: Int, month: YearMonth) -> Balance {
   made = @sales.filter(sale => sale.at < end)
   held = made.filter(sale => sale.safe_at >= end).sum(sale => sale.left_before(customer, end))
   total = made.sum(sale => sale.left_before(customer, end))
-  Balance { held_cents: held, released_cents: total - held }
+  Balance { held_cents: held, released_cents: total - held, owed_cents: total - held }
 }
 
 fn Sale.lines(self, award: Award) -> List<Line> {
@@ -303,6 +305,8 @@ fn Model.statement(self, customer: Int, month: YearMonth) -> Statement {
     awarded_cents: total(lines, :awarded),
     released_cents: total(lines, :released),
     reversed_cents: total(lines, :reversed_while_held) + total(lines, :reversed_after_release),
+    paid_cents: 0,
+    returned_cents: 0,
     closing: @balance(customer, after(month)),
     lines: Lines { items: lines },
   }

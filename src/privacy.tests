@@ -3,6 +3,7 @@ import keys { KeyChecks }
 import server/scenarios { Reply }
 import server/two_worlds
 import ./helpers { add_chain, as_customer, buy, enroll, moment, refund, set_clock, set_plan }
+import ./rewards { Terms }
 
 with scenarios
 with Keys, KeyChecks = helpers.fake_keys()
@@ -50,17 +51,35 @@ test "equal rewards give equal statements, whoever bought, for how much, and wha
   })
 }
 
+test "equal payouts give equal statements, whichever runs made them and whoever else was paid" {
+  helpers.with_stopped_clock(() => {
+    set_plan(Terms { ..helpers.usual_terms, refund_days: 0 })
+    (ann, bo) = (enroll("Ann"), enroll("Bo"))
+    for at, earner in [ann, bo] {
+      _ = buy_and_refund("invoice {at}", enroll("Friend", earner))
+      _ = (helpers.pay_out("first {at}"), helpers.send_back(2 * at + 1))
+      _ = helpers.pay_out("second {at}")
+    }
+
+    expect pages_of(ann).size == 7 and pages_of(bo) == pages_of(ann)
+  })
+}
+
 // This plays the scene with the secret and without it, and has Bo try every route in both.
-test "no route tells a customer what another has earned" {
+test "no route tells a customer what another has earned or been paid" {
   set_time_limit(5m)
   two_worlds.run(helpers.with_server, worlds => {
-    set_plan()
+    set_plan(Terms { ..helpers.usual_terms, refund_days: 0 })
     _ = add_chain(["Ann", "Bo", "Cy"])
     (ann, bo) = (as_customer("ann", 1), as_customer("bo", 2))
 
     // Bo's own purchase rewards Ann alone, and Cy's rewards them both.
-    _ = worlds.secretly(owner: ann, outsiders: [bo], () => buy("secret", 2))
-    _ = buy("open", 3)
+    _ = worlds.secretly(owner: ann, outsiders: [bo], () => {
+      _ = buy("secret", 2)
+      helpers.pay_out("secret")
+    })
+
+    _ = (buy("open", 3), helpers.pay_out("open"))
     worlds.also_get(["/customers/1/statements/2027-03", "/customers/2/statements/2027-03"])
   })
 }

@@ -127,6 +127,49 @@ test "lines come in pages, in the order that they happened" {
   })
 }
 
+test "a payout lowers what's owed but not what's released, and a late refund leaves a debt" {
+  with_stopped_clock(() => {
+    set_plan()
+    _ = add_chain(["Ann", "Bo"])
+    _ = buy("p1", 2)
+    set_clock(moment("2027-03-31T09:00:00Z"))
+    _ = helpers.pay_out("a")
+    march = anns("2027-03")
+    expect lines(march) == ["awarded 500", "released 500", "paid 500"]
+    expect march.json_at("lines.items.2")
+      == `{"at":"2027-03-31T09:00:00.000Z","kind":"paid","cents":500,"payout_number":1}`
+    expect march.json_at("closing") == `{"held_cents":0,"released_cents":500,"owed_cents":0}`
+    expect march.int_at("paid_cents") == 500 and march.int_at("returned_cents") == 0
+
+    set_clock(moment("2027-04-02T09:00:00Z"))
+    _ = refund("r1", 1, 2500)
+    expect anns("2027-04").int_at("closing.owed_cents") == -125
+
+    set_clock(moment("2027-05-02T09:00:00Z"))
+    _ = helpers.send_back(1)
+    may = anns("2027-05")
+    expect lines(may) == ["payout_returned 500"] and may.int_at("returned_cents") == 500
+    expect may.int_at("opening.owed_cents") == -125 and may.int_at("closing.owed_cents") == 375
+    expect anns("2027-03").body == march.body
+  })
+}
+
+test "at one moment, a payout comes after what it pays and before a refund that it missed" {
+  with_stopped_clock(() => {
+    set_plan(Terms { ..usual_terms, refund_days: 0 })
+    _ = add_chain(["Ann", "Bo"])
+    _ = (buy("p1", 2), helpers.pay_out("a"), helpers.send_back(1), helpers.pay_out("b"))
+    _ = refund("r1", 1, 2000)
+    expect lines(anns("2027-03"))[1..] == [
+      "released 500",
+      "paid 500",
+      "payout_returned 500",
+      "paid 500",
+      "reversed_after_release 100",
+    ]
+  })
+}
+
 test "any month has a statement, and nothing else does" {
   with_server(() => {
     _ = add_chain(["Ann"])

@@ -79,7 +79,8 @@ with running() as server:
     switch_award_checks("enable")
 
     statement = timed(200, "GET", "/customers/1/statements/2020-01")
-    assert statement["closing"] == {"held_cents": 0, "released_cents": PURCHASES * 9 // 10}
+    kept = PURCHASES * 9 // 10
+    assert statement["closing"] == {"held_cents": 0, "released_cents": kept, "owed_cents": kept}
     timed(200, "GET", f"/customers/1/statements/2020-01?after={statement['lines']['next']}")
     assert timed(200, "GET", "/reports/invitations")["items"][0]["lasting_cents"] == 100
     assert len(timed(200, "GET", "/customers")["items"]) == 200

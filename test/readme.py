@@ -20,5 +20,5 @@ print(output)
 *_, purchase, refund, statement, report = [json.loads(line) for line in output.splitlines() if line]
 assert [(line["customer_id"], line["cents"]) for line in purchase["rewards"]] == [(2, 500), (1, 300)]
 assert [(line["customer_id"], line["cents"]) for line in refund["reversals"]] == [(2, 125), (1, 75)]
-assert statement["closing"] == {"held_cents": 375, "released_cents": 0}
+assert statement["closing"] == {"held_cents": 375, "released_cents": 0, "owed_cents": 0}
 assert [(line["invitee_name"], line["pending_cents"]) for line in report["items"]] == [("Bo", 7500)]
