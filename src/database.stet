@@ -262,5 +262,6 @@ pub Migrations is db.Schema {
         """,
     ),
     payout_rules.take_turns_to_pay,
+    payout_rules.order_refunds_and_runs,
   ]
 }

@@ -2,6 +2,7 @@
 // network, and on a clock that starts on 2027-03-01 just after 09:00 UTC.
 import json { Json }
 import keys { FakeKeys }
+import sql
 import time
 import server/db { Schema }
 import server/scenarios { Reply, TestClient, as_user }
@@ -37,6 +38,19 @@ pub fn with_stopped_clock(scene: fn()) {
 pub fn set_clock(to: Moment) {
   with db.Pool = db.new_pool(), db.Db = test_db.of_scene() {
     expect db.execute("update stopped_clock set moment = {to}") == 1
+  }
+}
+
+// Keeps the rows that `query` locks, so that a request which needs one stops partway through.
+pub fn hold_locks(query: Sql, duration: Duration) {
+  end = Clock.monotonic() + duration
+  with db.Pool = db.new_pool(), db.Db = test_db.of_scene() {
+    db.read_committed(tx => {
+      expect tx.execute_and_count(db.unchecked(query)) > 0
+
+      // A transaction can't sleep, but each statement takes a little of the scene's time.
+      while Clock.monotonic() < end { _ = tx.one<Int>("select 1") }
+    })
   }
 }
 
@@ -141,6 +155,13 @@ pub fn payouts_of(run_id: Int) -> List<Payout> {
     payouts.extend(page.items)
     next = page.next else return payouts
   }
+}
+
+// Returns the kind and the cents of each of a statement's lines.
+pub fn lines(statement: Reply) -> List<Text> {
+  List.filled_by(statement.int_at("lines.items.size"), at => {
+    "{statement.text_at("lines.items.{at}.kind")} {statement.int_at("lines.items.{at}.cents")}"
+  })
 }
 
 pub fn as_customer(name: Str, id: Int) -> TestClient {

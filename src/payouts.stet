@@ -72,6 +72,8 @@ fn post_run(billing: Billing, new: NewRun) -> Created<Run> {
 fn add_run(billing: Billing, edit tx: Tx, new: NewRun) -> Run {
   (runs, payouts) = (access.payout_runs(billing), access.payouts(billing))
   now = calendar.now(edit tx)
+
+  // This waits for the refunds that are dated before the run, so it has to come before `payable`.
   run = row.required(tx.execute_one<Run>("""
     insert into {runs} (reference, minimum_cents, posted_at)
     values ({new.reference}, {new.minimum_cents}, {now}) returning *

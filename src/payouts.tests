@@ -1,8 +1,9 @@
 import keys { KeyChecks }
 import tasks
 import server/scenarios { Reply }
+import server/test_db
 import ./helpers {
-  add_chain, admin, buy, moment, pay_out, refund, send_back, set_clock, set_plan, shares,
+  add_chain, admin, buy, lines, moment, pay_out, refund, send_back, set_clock, set_plan, shares,
   usual_terms, with_stopped_clock,
 }
 import ./rewards { Terms }
@@ -135,5 +136,117 @@ test "a run needs a reference and a minimum of at least a cent" {
     expect admin().post("/payout-runs", `{"reference":"a"}`).status() == 400
     expect admin().get("/payout-runs/1/payouts").status() == 404
     expect paid(pay_out("a", Int.max_value())).is_empty()
+  })
+}
+
+// ## Runs that overlap other writes
+
+fn statement(customer: Int, month: Str) -> Reply {
+  admin().get("/customers/{customer}/statements/2027-{month}")
+}
+
+// Sends `first`, which stops at the rows that `query` locks, and sends `second` in the meantime.
+fn overlap(
+  query: Sql,
+  first: concurrent fn() -> Reply,
+  second: concurrent fn() -> Reply,
+) -> (Reply, Reply) {
+  (_, early, late) = tasks.all(
+    () => helpers.hold_locks(query, 1s),
+    () => {
+      scenarios.wait(100ms)
+      first()
+    },
+    () => {
+      scenarios.wait(300ms)
+      second()
+    },
+  )
+
+  (early, late)
+}
+
+// Overlaps a refund from just before the release with a run from just after it.
+fn overlap_release(query: Sql) -> (Reply, Reply) {
+  set_clock(noon("03-31") - 1s)
+  overlap(
+    query,
+    () => refund("r1", 1, 2500),
+    () => {
+      set_clock(noon("03-31"))
+      pay_out("a")
+    },
+  )
+}
+
+test "a run waits for a refund that already has its date, and deducts it" {
+  with_purchase(usual_terms, () => {
+    (_, run) = overlap_release("select id from reward for update")
+    expect paid(run) == [(ann, 1, 225), (bo, 1, 375)]
+    expect lines(statement(bo, "03"))[1..]
+      == ["reversed_while_held 125", "released 375", "paid 375"]
+  })
+}
+
+test "a refund that began before a run, but is too late for it, is dated after it" {
+  with_purchase(usual_terms, () => {
+    (refunded, run) = overlap_release("select id from purchase for update")
+    expect paid(run) == [(ann, 1, 300), (bo, 1, 500)]
+    expect moment(refunded.text_at("posted_at")) == noon("03-31") + 1us
+
+    set_clock(noon("04-01"))
+    expect lines(statement(bo, "03"))[1..]
+      == ["released 500", "paid 500", "reversed_after_release 125"]
+  })
+}
+
+// A run stops here when it has decided its payouts, and is saving them.
+const anns_row: Sql = "select id from customer where id = 1 for update"
+
+test "purchases and refunds go on during a run, and don't make it fail" {
+  with_purchase(released_at_once, () => {
+    _ = (helpers.enroll("Di"), helpers.enroll("Ed", 4))
+    set_clock(noon("03-02"))
+    (run, _) = overlap(
+      anns_row,
+      () => pay_out("a"),
+      () => {
+        set_clock(noon("03-02") - 1s)
+        (bought, refunded) = (buy("p2", 5), refund("r1", 1, 2500))
+        expect bought.status() == 201 and refunded.status() == 201
+        expect test_db.rows("select id from payout_run").is_empty()
+        refunded
+      },
+    )
+
+    set_clock(noon("03-03"))
+    expect paid(run) == [(ann, 1, 300), (bo, 1, 500)] and paid(pay_out("b")) == [(4, 1, 500)]
+    expect lines(statement(bo, "03"))[2..] == ["paid 500", "reversed_after_release 125"]
+  })
+}
+
+test "a pause isn't answered while a run could still pay that customer" {
+  with_purchase(released_at_once, () => {
+    (_, seen) = overlap(
+      anns_row,
+      () => pay_out("a"),
+      () => {
+        helpers.set_paused(bo, true)
+        statement(bo, "03")
+      },
+    )
+
+    expect seen.int_at("paid_cents") == 500
+  })
+}
+
+test "with the clock set back, a run pays nothing that's held, and follows the last run" {
+  with_purchase(usual_terms, () => {
+    set_clock(noon("12-01"))
+    _ = pay_out("a", 500)
+    set_clock(noon("03-02"))
+    _ = buy("p2", cy)
+    run = pay_out("b")
+    expect paid(run).is_empty() and moment(run.text_at("posted_at")) == noon("12-01")
   })
 }

@@ -3,7 +3,6 @@
 import keys { KeyChecks }
 import sim
 import tasks
-import server/db
 import server/scenarios
 import server/test_db
 import ./helpers
@@ -76,23 +75,11 @@ test "purchases race a refund that frees room under a cap" {
   race([purchase, :refund(0, 4), purchase])
 }
 
-fn lock_eds_row(duration: Duration) {
-  end = Clock.monotonic() + duration
-  with db.Pool = db.new_pool(), db.Db = test_db.of_scene() {
-    db.read_committed(tx => {
-      expect tx.execute_one<Int>("select id from customer where id = 5 for update") == 5
-
-      // A transaction can't sleep, but each statement takes a little of the scene's time.
-      while Clock.monotonic() < end { _ = tx.one<Int>("select 1") }
-    })
-  }
-}
-
 // Sends Ed's purchase, and takes the other actions after it has read the plan and the chain, but
 // before it can be saved. A lock on Ed's row holds it there.
 fn interrupt(start: Model, others: [Action]) -> List<Answer> {
   (_, bought, answers) = tasks.all(
-    () => lock_eds_row(1s),
+    () => helpers.hold_locks("select id from customer where id = 5 for update", 1s),
     () => {
       scenarios.wait(100ms)
       start.send("race 0", purchase)

@@ -1,7 +1,7 @@
 import keys { KeyChecks }
 import server/scenarios { Reply, anonymous }
 import ./helpers {
-  add_chain, admin, buy, hire, moment, refund, set_clock, set_plan, skip_to, usual_terms,
+  add_chain, admin, buy, hire, lines, moment, refund, set_clock, set_plan, skip_to, usual_terms,
   with_server, with_stopped_clock,
 }
 import ./rewards { Terms }
@@ -14,12 +14,6 @@ fn anns(month: Str) -> Reply { admin().get("/customers/1/statements/{month}") }
 // Returns what's held, and what's released.
 fn balance(statement: Reply, name: Str) -> (Int, Int) {
   (statement.int_at("{name}.held_cents"), statement.int_at("{name}.released_cents"))
-}
-
-fn lines(statement: Reply) -> List<Text> {
-  List.filled_by(statement.int_at("lines.items.size"), at => {
-    "{statement.text_at("lines.items.{at}.kind")} {statement.int_at("lines.items.{at}.cents")}"
-  })
 }
 
 test "a reward is held until the refund period that it was awarded under ends" {
