@@ -144,6 +144,8 @@ pub fn pay_out(reference: Str, minimum_cents: Int = 1) -> Reply {
 pub fn send_back(payout_id: Int) -> Reply { admin().post("/payouts/{payout_id}/return", "") }
 
 pub data Payout { id: Int, customer_id: Int, number: Int, cents: Int, returned_at: Moment? }
+pub Payout is Json
+
 data Payouts is Json { items: List<Payout>, next: Text? = none }
 
 // Reads a run's payouts, two at a time.

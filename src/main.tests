@@ -25,6 +25,27 @@ test "whatever fails, a purchase and a refund that are sent again count once" {
   })
 }
 
+test "whatever fails, a run is saved whole or not at all, and no cent is paid twice" {
+  set_time_limit(5m)
+  with_server(() => {
+    set_plan()
+    _ = add_chain(["Ann", "Bo", "Cy"])
+    _ = buy("p1", 3)
+
+    // One fault sets the clock back, and a run doesn't pay a release or a return in the future.
+    helpers.skip_to("2028-01-01T00:00:00Z")
+    simulate(() => { _ = (helpers.pay_out("a"), helpers.send_back(1)) })
+    helpers.skip_to("2029-01-01T00:00:00Z")
+
+    run = helpers.pay_out("a")
+    expect run.int_at("payout_count") == 2 and run.int_at("total_cents") == 800
+    payouts = helpers.payouts_of(run.int_at("id"))
+    expect payouts.map(payout => (payout.number, payout.cents)) == [(1, 300), (1, 500)]
+    expect helpers.send_back(payouts[0].id).status() == 200
+    expect helpers.pay_out("b").int_at("total_cents") == 300
+  })
+}
+
 // Each route that isn't the admin's alone, and who may call it.
 const routes: List<(Text, Text, Text)> = [
   ("GET", "/me", "ann"),

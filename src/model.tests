@@ -4,7 +4,7 @@ import json { Json }
 import keys { KeyChecks }
 import time { Date, YearMonth }
 import server/scenarios { Reply }
-import ./helpers { admin, shares }
+import ./helpers { Payout, admin, shares }
 import ./rewards { Terms }
 
 with scenarios
@@ -75,12 +75,19 @@ fn Sale.loss(self, customer: Int, refund_index: Int) -> Int {
   @left_after(customer, refund_index) - @left_after(customer, refund_index + 1)
 }
 
+// A payout's id is its place in the model's list, counting from 1.
+data Payment { at: Moment, payout: Payout }
+data Run { reference: Text, minimum: Int, at: Moment, payouts: List<Payout> }
+
 pub type Model {
   now: Moment = start_of(first_month) + 9h,
   terms: Terms = plans[0],
   referrers: Map<Int, Int> = Map.of_pairs([(2, 1), (3, 2), (4, 3), (5, 4)]),
   inactive: Set<Int> = Set(),
+  paused: Set<Int> = Set(),
   sales: List<Sale> = [],
+  runs: List<Run> = [],
+  payments: List<Payment> = [],
 }
 
 const first_month = YearMonth { year: 2027, month: 3 }
@@ -118,18 +125,46 @@ fn Model.sale(self, reference: Str, buyer: Int, cents: Int) -> Sale {
   Sale { reference, buyer, at: @now, safe_at, cents, pool, top_link, awards }
 }
 
+fn is_returned_by(payout: Payout, moment: Moment) -> Bool {
+  payout.returned_at is some(at) and at <= moment
+}
+
+// The clock can be set back, so this may be later than the present.
+fn Model.last_run_at(self) -> Moment { @runs.last()?.at else Moment.epoch() }
+
+fn Model.run(self, reference: Str, minimum: Int) -> Run {
+  released = @sales.filter(sale => sale.safe_at <= @now)
+  var payouts = List<Payout>()
+  for customer_id in 1..=5 {
+    own = @payments.map(payment => payment.payout).filter(made => made.customer_id == customer_id)
+    cents = released.sum(sale => sale.left_after(customer_id, sale.refunds.size))
+      - own.filter(made => not is_returned_by(made, @now)).sum(made => made.cents)
+    if cents < minimum or @paused.has(customer_id) { continue }
+    id = @payments.size + payouts.size + 1
+    payouts.push(Payout { id, customer_id, number: own.size + 1, cents, returned_at: none })
+  }
+
+  Run { reference, minimum, at: max(@now, @last_run_at()), payouts }
+}
+
+fn Model.refund_date(self, sale: Sale) -> Moment {
+  at = max(@now, sale.at)
+  if @last_run_at() > at and @last_run_at() >= sale.safe_at { @last_run_at() + 1us } else { at }
+}
+
 // ## Actions
 
 type Customer = Int where 1 <= it <= 5
 type Price = Int where 1 <= it <= 20_000
 type Tenths = Int where 1 <= it <= 10
 type PlanIndex = Int where 0 <= it <= 2
+type Minimum = Int where 1 <= it <= 600
 type Days = Int where 1 <= it <= 35
 
 // Microseconds from a moment at which something changes.
 type Offset = Int where -1 <= it <= 1
 
-// A u8 picks one of the sales so far.
+// A u8 picks one of the sales or the payouts so far.
 pub type Action =
   | buy(Customer, Price)
   | send_again(u8)
@@ -137,6 +172,9 @@ pub type Action =
   | move(Customer, Customer?)
   | set_active(Customer, Bool)
   | set_plan(PlanIndex)
+  | pay_out(Minimum)
+  | send_back(u8)
+  | set_paused(Customer, Bool)
   | wait(Days)
   | wait_for_release(u8, Offset)
   | wait_for_month(Offset)
@@ -144,13 +182,27 @@ pub type Action =
 
 data Receipt is Json { pool_cents: Int, refund_period_ends_at: Moment, rewards: List<Award> }
 
-pub type Answer = done | refused | awarded(Receipt) | reversed(List<(Int, Int)>)
+data RunReceipt is Json { posted_at: Moment, payout_count: Int, total_cents: Int }
+
+pub type Answer =
+  | done
+  | refused
+  | awarded(Receipt)
+  | reversed(List<(Int, Int)>)
+  | paid(RunReceipt)
+  | returned(Payout)
+
+fn Run.answer(self) -> Answer {
+  total_cents = @payouts.sum(payout => payout.cents)
+  :paid(RunReceipt { posted_at: @at, payout_count: @payouts.size, total_cents })
+}
 
 fn Sale.answer(self) -> Answer {
   :awarded(Receipt { pool_cents: @pool, refund_period_ends_at: @safe_at, rewards: @awards })
 }
 
 fn Model.pick(self, which: u8) -> Int { Int(which) % @sales.size }
+fn Model.pick_payout_id(self, which: u8) -> Int { Int(which) % max(@payments.size, 1) + 1 }
 fn Sale.part(self, tenths: Tenths) -> Int { (@cents * tenths).ceil_div(10) }
 
 // Takes an action in the model alone.
@@ -163,10 +215,11 @@ pub fn Model.apply(edit self, reference: Str, action: Action) -> Answer {
     }
     :send_again(which) => return @sales[@pick(which)].answer()
     :refund(which, tenths) => {
-      (at, now) = (@pick(which), @now)
+      at = @pick(which)
+      date = @refund_date(@sales[at])
       edit sale = @sales[at]
       if sale.refunded() + sale.part(tenths) > sale.cents { return :refused }
-      sale.refunds.push(Refund { at: max(now, sale.at), cents: sale.part(tenths) })
+      sale.refunds.push(Refund { at: date, cents: sale.part(tenths) })
       lost = sale.awards.map(award => {
         (award.customer_id, sale.loss(award.customer_id, sale.refunds.size - 1))
       })
@@ -183,6 +236,22 @@ pub fn Model.apply(edit self, reference: Str, action: Action) -> Answer {
       if is_active { _ = @inactive.swap_remove(customer) } else { @inactive.add(customer) }
     }
     :set_plan(index) => @terms = plans[index]
+    :pay_out(minimum) => {
+      run = @run(reference, minimum)
+      @payments.append(run.payouts.map(payout => Payment { at: run.at, payout }))
+      @runs.push(run)
+      return run.answer()
+    }
+    :send_back(which) => {
+      if @payments.is_empty() { return :refused }
+      (at, now) = (@pick_payout_id(which) - 1, @now)
+      edit payment = @payments[at]
+      if payment.payout.returned_at is none { payment.payout.returned_at = max(now, payment.at) }
+      return :returned(payment.payout)
+    }
+    :set_paused(customer, is_paused) => {
+      if is_paused { @paused.add(customer) } else { _ = @paused.swap_remove(customer) }
+    }
     :wait(days) => @now += 24h * days
     :wait_for_release(which, offset) =>
       @now = max(@now, @sales[@pick(which)].safe_at + 1us * offset)
@@ -195,7 +264,9 @@ pub fn Model.apply(edit self, reference: Str, action: Action) -> Answer {
 
 fn awarded(reply: Reply) -> Answer { :awarded(json.decode<Receipt>(reply.body)) }
 
-// Takes an action on the server alone. The model only says which sale is meant, and the time.
+fn paid(reply: Reply) -> Answer { :paid(json.decode<RunReceipt>(reply.body)) }
+
+// Takes an action on the server alone. The model only says which row is meant, and the time.
 pub fn Model.send(self, reference: Str, action: Action) -> Answer {
   match action {
     :buy(buyer, cents) => return awarded(helpers.buy(reference, buyer, cents))
@@ -214,6 +285,16 @@ pub fn Model.send(self, reference: Str, action: Action) -> Answer {
     }
     :set_active(customer, is_active) => helpers.set_active(customer, is_active)
     :set_plan(index) => helpers.set_plan(plans[index])
+    :pay_out(minimum) => return paid(helpers.pay_out(reference, minimum))
+    :send_back(which) => {
+      reply = helpers.send_back(@pick_payout_id(which))
+      return if reply.status() == 404 {
+        :refused
+      } else {
+        :returned(json.decode<Payout>(reply.body))
+      }
+    }
+    :set_paused(customer, is_paused) => helpers.set_paused(customer, is_paused)
     :wait(_) | :wait_for_release(_, _) | :wait_for_month(_) | :set_clock_back(_) =>
       helpers.set_clock(@now)
   }
@@ -233,12 +314,36 @@ pub fn set_up() -> Model {
   Model {}
 }
 
+// Sends each run again, and lists its payouts.
+fn Model.check_runs(self) {
+  for at, run in @runs {
+    expect paid(helpers.pay_out(run.reference, run.minimum)) == run.answer()
+    expect helpers.payouts_of(at + 1) == run.payouts.map(made => @payments[made.id - 1].payout)
+  }
+}
+
 // ## Statements
 // These records are read strictly, so a field that's added to a statement fails the test.
 
-type Kind = awarded | released | reversed_after_release | reversed_while_held
+table Kind               | stage: Int | owed_sign: Int {
+  awarded                | 1          | 0
+  released               | 2          | 1
+  paid                   | 3          | -1
+  payout_returned        | 3          | 1
+  reversed_after_release | 4          | -1
+  reversed_while_held    | 5          | 0
+}
 
-data Line { at: Moment, kind: Kind, reward_id: Int, level: Int, cents: Int, releases_at: Moment }
+data Line {
+  at: Moment,
+  kind: Kind,
+  cents: Int,
+  reward_id: Int? = none,
+  level: Int? = none,
+  releases_at: Moment? = none,
+  payout_number: Int? = none,
+}
+
 data Lines { items: List<Line>, next: Text? = none }
 data Balance { held_cents: Int, released_cents: Int, owed_cents: Int }
 
@@ -261,7 +366,11 @@ fn Model.balance(self, customer: Int, month: YearMonth) -> Balance {
   made = @sales.filter(sale => sale.at < end)
   held = made.filter(sale => sale.safe_at >= end).sum(sale => sale.left_before(customer, end))
   total = made.sum(sale => sale.left_before(customer, end))
-  Balance { held_cents: held, released_cents: total - held, owed_cents: total - held }
+  paid_out = @payments
+    .filter(payment => payment.payout.customer_id == customer and payment.at < end)
+    .filter(payment => not is_returned_by(payment.payout, end - 1us))
+    .sum(payment => payment.payout.cents)
+  Balance { held_cents: held, released_cents: total - held, owed_cents: total - held - paid_out }
 }
 
 fn Sale.lines(self, award: Award) -> List<Line> {
@@ -284,6 +393,12 @@ fn Sale.lines(self, award: Award) -> List<Line> {
   lines.filter(line => line.cents > 0)
 }
 
+fn Payment.lines(self) -> List<Line> {
+  first = Line { at: @at, kind: :paid, cents: @payout.cents, payout_number: @payout.number }
+  returned_at = @payout.returned_at else return [first]
+  [first, Line { ..first, at: returned_at, kind: :payout_returned }]
+}
+
 fn total(lines: [Line], kind: Kind) -> Int {
   lines.filter(line => line.kind == kind).sum(line => line.cents)
 }
@@ -296,8 +411,12 @@ fn Model.statement(self, customer: Int, month: YearMonth) -> Statement {
     }
   }
 
+  for payment in @payments {
+    if payment.payout.customer_id == customer { lines.append(payment.lines()) }
+  }
+
   lines.retain(line => line.at <= @now and month_of(line.at) == month)
-  lines.sort_by(line => (line.at, Int(line.kind), line.reward_id))
+  lines.sort_by(line => (line.at, line.kind.stage, line.reward_id else line.payout_number else 0))
   Statement {
     customer_id: customer,
     month,
@@ -305,11 +424,22 @@ fn Model.statement(self, customer: Int, month: YearMonth) -> Statement {
     awarded_cents: total(lines, :awarded),
     released_cents: total(lines, :released),
     reversed_cents: total(lines, :reversed_while_held) + total(lines, :reversed_after_release),
-    paid_cents: 0,
-    returned_cents: 0,
+    paid_cents: total(lines, :paid),
+    returned_cents: total(lines, :payout_returned),
     closing: @balance(customer, after(month)),
     lines: Lines { items: lines },
   }
+}
+
+// Reads down a statement as its customer would.
+fn expect_never_overpaid(statement: Statement) {
+  var owed = statement.opening.owed_cents
+  for line in statement.lines.items {
+    owed += line.kind.owed_sign * line.cents
+    expect line.kind != :paid or owed >= 0
+  }
+
+  expect owed == statement.closing.owed_cents
 }
 
 // Compares each customer's statement, reading its lines three at a time.
@@ -323,9 +453,10 @@ pub fn Model.check_statements(self, month: YearMonth = first_month) {
       shown.lines = Lines { items: shown.lines.items + page.lines.items, next: page.lines.next }
     }
 
-    // Whatever the model says, no line is from the future, and no balance is below zero.
+    // Whatever the model says, no line is from the future, and only what's owed is below zero.
     expect shown.lines.items.all(line => line.at <= @now)
     expect [shown.opening, shown.closing].all(at => min(at.held_cents, at.released_cents) >= 0)
+    expect_never_overpaid(shown)
     expect shown == @statement(customer, month)
   }
 }
@@ -398,7 +529,7 @@ fn compare(actions: [Action]) {
   helpers.with_stopped_clock(() => {
     var model = set_up()
 
-    // The first purchase gives refunds something to reverse, and the last shows the final state.
+    // The first purchase gives refunds something to reverse. The last steps show the final state.
     model.take_step("first", :buy(5, 9999))
     for at, action in actions {
       model.take_step("step {at}", action)
@@ -409,6 +540,8 @@ fn compare(actions: [Action]) {
     }
 
     model.take_step("last", :buy(5, 9999))
+    model.take_step("last", :pay_out(1))
+    model.check_runs()
     for month in first_month.through(after(month_of(model.now))) { model.check_statements(month) }
     expect shown_report() == model.report()
     model.check_report_by_day()
@@ -468,5 +601,52 @@ test "the server agrees with a plain model when the clock is set back over each 
     :set_clock_back(27),
     :refund(1, 5),
     :wait(35),
+  ])
+}
+
+test "the server agrees with a plain model over payouts, debts, returns and pauses" {
+  compare([
+    :wait_for_release(0, -1),
+    :pay_out(1),
+    :wait_for_release(0, 0),
+    :pay_out(299),
+    :refund(0, 3),
+    :set_plan(2),
+    :buy(4, 1000),
+    :set_paused(2, true),
+    :set_active(1, false),
+    :pay_out(1),
+    :wait_for_month(0),
+    :send_back(0),
+    :buy(5, 5000),
+    :pay_out(300),
+    :wait(1),
+    :send_back(0),
+    :refund(2, 10),
+    :set_paused(2, false),
+    :wait(35),
+  ])
+}
+
+test "the server agrees with a plain model when the clock is set back over a run" {
+  compare([
+    :wait(20),
+    :buy(4, 1000),
+    :wait(12),
+    :pay_out(250),
+    :set_clock_back(1),
+    :refund(0, 1),
+    :pay_out(1),
+    :set_clock_back(5),
+    :refund(0, 2),
+    :refund(1, 2),
+    :send_back(0),
+    :pay_out(1),
+    :wait(35),
+    :send_back(1),
+    :refund(1, 1),
+    :set_clock_back(2),
+    :pay_out(1),
+    :wait(5),
   ])
 }

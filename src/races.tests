@@ -1,5 +1,5 @@
-// Races a purchase against the changes that its rewards depend on. Whatever the timing, the
-// answers, the statements and the report have to be the model's for one order of the calls.
+// Races a purchase, or a payout run, against the changes that it depends on. Whatever the timing,
+// the answers, the statements and the report have to be the model's for one order of the calls.
 import keys { KeyChecks }
 import sim
 import tasks
@@ -44,14 +44,16 @@ fn expect_one_order(start: Model, actions: [Action], answers: [Answer]) {
 
   var after = copy fitting[0]
   after.take_step("last", purchase)
+  after.take_step("last", :pay_out(1))
   after.check_statements()
 }
 
 const purchase: Action = :buy(5, 10_000)
 
-fn race(actions: [Action]) {
+fn race(actions: [Action], earlier: [Action] = []) {
   helpers.with_stopped_clock(() => {
-    start = set_up()
+    var start = set_up()
+    for at, action in earlier { start.take_step("earlier {at}", action) }
 
     // The waits start each call at a different point in the others.
     answers = simulate(only: [], () => tasks.map_index(actions.size, at => {
@@ -73,6 +75,18 @@ test "purchases race a change of plan" { race([purchase, :set_plan(1), purchase]
 
 test "purchases race a refund that frees room under a cap" {
   race([purchase, :refund(0, 4), purchase])
+}
+
+const release: Action = :wait_for_release(0, 0)
+
+test "runs race a refund" { race([:pay_out(1), :refund(0, 4), :pay_out(1)], [release]) }
+
+test "a run races a pause and a purchase that's released at once" {
+  race([:pay_out(1), :set_paused(4, true), :buy(3, 1000)], [release, :set_plan(2)])
+}
+
+test "a run races a refund, and a return that's sent twice" {
+  race([:pay_out(1), :send_back(0), :refund(0, 4), :send_back(0)], [release, :pay_out(1)])
 }
 
 // Sends Ed's purchase, and takes the other actions after it has read the plan and the chain, but
