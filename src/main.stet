@@ -9,6 +9,7 @@ import server/config
 import server/db { Db, Tx }
 import server/http
 import ./access { User }
+import ./balances
 import ./customers
 import ./database
 import ./payouts
@@ -26,6 +27,7 @@ fn add_routes(edit router: http.Router<User>) {
   purchases.add_routes(edit router)
   refunds.add_routes(edit router)
   payouts.add_routes(edit router)
+  balances.add_routes(edit router)
   statements.add_routes(edit router)
   reports.add_routes(edit router)
   router.health("/healthz", () => true)

@@ -64,6 +64,7 @@ const routes: List<(Text, Text, Text)> = [
   ("GET", "/payout-runs", "bea"),
   ("GET", "/payout-runs/1/payouts", "bea"),
   ("POST", "/payouts/1/return", "bea"),
+  ("GET", "/balances", "bea"),
   ("POST", "/plans", "max"),
   ("GET", "/plans", "max bea"),
   ("GET", "/reports/invitations", "max"),
@@ -147,6 +148,7 @@ fn set_up_customer(name: Str) -> Customer {
       "/purchases/*",
       "/payout-runs/*",
       "/payouts/*",
+      "/balances",
       "/reports/*",
       "/customers",
       "/customers/:id",

@@ -461,6 +461,35 @@ pub fn Model.check_statements(self, month: YearMonth = first_month) {
   }
 }
 
+// ## The balances
+
+data Account { customer_id: Int, held_cents: Int, owed_cents: Int, payouts_paused: Bool }
+data Accounts { items: List<Account>, next: Text? = none }
+data Balances is Json { customers: Accounts, held_cents: Int, owed_cents: Int, debt_cents: Int }
+
+// Reads the balances two customers at a time. Every page has the totals of them all.
+fn Model.check_balances(self) {
+  var expected = List<Account>()
+  for customer_id in 1..=5 {
+    Balance { held_cents, owed_cents, .. } = @balance(customer_id, after(month_of(@now)))
+    if held_cents == 0 and owed_cents == 0 { continue }
+    payouts_paused = @paused.has(customer_id)
+    expected.push(Account { customer_id, held_cents, owed_cents, payouts_paused })
+  }
+
+  var shown = List<Account>(), next = ""
+  loop {
+    page = json.decode_strict<Balances>(admin().get("/balances?limit=2&after={next}").body)
+    expect page.held_cents == expected.sum(account => account.held_cents)
+    expect page.owed_cents == expected.sum(account => max(account.owed_cents, 0))
+    expect page.debt_cents == expected.sum(account => max(-account.owed_cents, 0))
+    shown.extend(page.customers.items)
+    next = page.customers.next else break
+  }
+
+  expect shown == expected
+}
+
 // ## The report
 
 pub data Outcome {
@@ -533,6 +562,7 @@ fn compare(actions: [Action]) {
     model.take_step("first", :buy(5, 9999))
     for at, action in actions {
       model.take_step("step {at}", action)
+      model.check_balances()
       if action is :wait_for_release(_, _) | :set_clock_back(_) {
         model.check_statements(month_of(model.now))
         expect shown_report() == model.report()

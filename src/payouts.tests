@@ -40,6 +40,10 @@ fn paid(run: Reply) -> List<(Int, Int, Int)> {
   payouts.map(payout => (payout.customer_id, payout.number, payout.cents))
 }
 
+fn statement(customer: Int, month: Str) -> Reply {
+  admin().get("/customers/{customer}/statements/2027-{month}")
+}
+
 test "a run pays what's been released to those who are owed its minimum, once" {
   with_purchase(usual_terms, () => {
     set_clock(noon("03-31") - 1us)
@@ -56,6 +60,64 @@ test "a run pays what's been released to those who are owed its minimum, once" {
     refused = pay_out("b")
     expect refused.status() == 409 and refused.text_at("code") == "reference_used"
     expect paid(pay_out("c", 301)).is_empty() and paid(pay_out("d")) == [(ann, 1, 300)]
+  })
+}
+
+// Returns each listed customer with what's held and owed, and then the three totals.
+fn balances() -> (List<(Int, Int, Int)>, [Int; 3]) {
+  reply = admin().get("/balances")
+  listed = List.filled_by(reply.int_at("customers.items.size"), at => {
+    item = "customers.items.{at}"
+    (
+      reply.int_at("{item}.customer_id"),
+      reply.int_at("{item}.held_cents"),
+      reply.int_at("{item}.owed_cents"),
+    )
+  })
+
+  (listed, [reply.int_at("held_cents"), reply.int_at("owed_cents"), reply.int_at("debt_cents")])
+}
+
+test "the books follow a spring of payouts, a late refund, a return and a pause" {
+  with_purchase(usual_terms, () => {
+    set_clock(noon("03-31") - 1us)
+    expect paid(pay_out("a")).is_empty() and balances().1 == [800, 0, 0]
+
+    set_clock(noon("03-31"))
+    expect paid(pay_out("b", 500)) == [(bo, 1, 500)]
+    march = statement(bo, "03")
+    expect lines(march) == ["awarded 500", "released 500", "paid 500"]
+    expect march.json_at("closing") == `{"held_cents":0,"released_cents":500,"owed_cents":0}`
+
+    set_clock(noon("04-02"))
+    expect shares(refund("r1", 1, 2500), "reversals") == [(bo, 125), (ann, 75)]
+    expect balances() == ([(ann, 0, 225), (bo, 0, -125)], [0, 225, 125])
+    expect statement(bo, "03").body == march.body
+
+    set_clock(noon("04-03"))
+    expect shares(buy("p2", cy, 4000)) == [(bo, 200), (ann, 120)]
+    set_clock(noon("04-04"))
+    helpers.set_active(ann, false)
+    set_clock(noon("04-05"))
+    expect paid(pay_out("c")) == [(ann, 1, 225)]
+    expect balances().0 == [(ann, 120, 0), (bo, 200, -125)]
+
+    set_clock(noon("04-06"))
+    expect send_back(2).status() == 200
+    helpers.set_paused(ann, true)
+    set_clock(noon("04-07"))
+    expect moment(send_back(2).text_at("returned_at")) == noon("04-06")
+    april = statement(ann, "04")
+    expect april.int_at("opening.owed_cents") == 300
+    expect april.int_at("paid_cents") == 225 and april.int_at("returned_cents") == 225
+    expect april.json_at("closing") == `{"held_cents":120,"released_cents":225,"owed_cents":225}`
+    expect paid(pay_out("c")) == [(ann, 1, 225)]
+
+    set_clock(noon("05-04"))
+    expect paid(pay_out("d")) == [(bo, 2, 75)] and balances().0 == [(ann, 0, 345)]
+    helpers.set_paused(ann, false)
+    expect paid(pay_out("e")) == [(ann, 2, 345)]
+    expect balances().0.is_empty() and balances().1 == [0, 0, 0]
   })
 }
 
@@ -140,10 +202,6 @@ test "a run needs a reference and a minimum of at least a cent" {
 }
 
 // ## Runs that overlap other writes
-
-fn statement(customer: Int, month: Str) -> Reply {
-  admin().get("/customers/{customer}/statements/2027-{month}")
-}
 
 // Sends `first`, which stops at the rows that `query` locks, and sends `second` in the meantime.
 fn overlap(
