@@ -263,5 +263,28 @@ pub Migrations is db.Schema {
     ),
     payout_rules.take_turns_to_pay,
     payout_rules.order_refunds_and_runs,
+    payout_rules.check_new_payouts,
+    // A run's count and total are filled in once its payouts have been added.
+    db_rules.on_update(
+      "run_stays_as_posted",
+      "payout_run",
+      """
+        (new.id, new.reference, new.minimum_cents, new.posted_at)
+          = (old.id, old.reference, old.minimum_cents, old.posted_at)
+        and (new.payout_count, new.total_cents)
+          = (select count(*), coalesce(sum(cents), 0) from payout where run_id = new.id)
+        """,
+    ),
+    db_rules.on_update(
+      "payout_is_only_returned",
+      "payout",
+      """
+        old.returned_at is null
+        and (new.id, new.run_id, new.customer_id, new.number, new.cents)
+          = (old.id, old.run_id, old.customer_id, old.number, old.cents)
+        """,
+    ),
+    db_rules.on_delete("run_is_kept", "payout_run", "false"),
+    db_rules.on_delete("payout_is_kept", "payout", "false"),
   ]
 }

@@ -95,6 +95,46 @@ test "what has been saved can't be deleted" {
   })
 }
 
+// Adds a run, and has it pay a customer.
+fn payout_of(customer_id: Int, cents: Int) -> Sql {
+  """
+    with run as (
+      insert into payout_run (reference, minimum_cents, posted_at)
+      values ('direct ' || (select count(*) from payout_run), 1, now()) returning *)
+    insert into payout (run_id, paid_at, customer_id, number, cents)
+    select id, posted_at, {customer_id}, id, {cents} from run
+    """
+}
+
+test "the database refuses a payout that's held, refunded, already paid or paused" {
+  with_refunded_purchase(() => {
+    expect_refused("payout_was_owed", payout_of(2, 1))
+    helpers.skip_to("2027-04-01T00:00:00Z")
+    expect_refused("payout_was_owed", payout_of(2, 251))
+    expect_refused("payout_was_owed", payout_of(3, 1))
+    send(payout_of(2, 250))
+    expect_refused("payout_was_owed", payout_of(2, 1))
+    send("update payout set returned_at = now()")
+    send(payout_of(2, 250))
+
+    helpers.set_paused(1, true)
+    expect_refused("payee_is_not_paused", payout_of(1, 150))
+  })
+}
+
+test "runs, payouts and returns can't be rewritten or deleted" {
+  with_refunded_purchase(() => {
+    helpers.skip_to("2027-04-01T00:00:00Z")
+    _ = (helpers.pay_out("a"), helpers.pay_out("b"), helpers.send_back(1))
+    expect_refused("run_stays_as_posted", "update payout_run set reference = 'free' where id = 1")
+    expect_refused("run_stays_as_posted", "update payout_run set total_cents = 0")
+    expect_refused("payout_is_only_returned", "update payout set cents = 1 where id = 2")
+    expect_refused("payout_is_only_returned", "update payout set returned_at = null where id = 1")
+    expect_refused("run_is_kept", "delete from payout_run where id = 2")
+    expect_refused("payout_is_kept", "delete from payout")
+  })
+}
+
 test "a change of ids can't make a customer their own referrer" {
   with_server(() => {
     _ = helpers.add_chain(["Ann", "Bo"])
@@ -104,7 +144,7 @@ test "a change of ids can't make a customer their own referrer" {
   })
 }
 
-test "rewards from before they were numbered get their numbers, and new ones follow on" {
+test "the first release's rewards get their numbers, new ones follow on, and all count as unpaid" {
   first_release = database.Migrations.steps[..17]
   inserts: List<Sql> = [
     "insert into customer (name, referrer_id) values ('Ann', null), ('Bo', 1), ('Cy', 2)",
@@ -126,5 +166,6 @@ test "rewards from before they were numbered get their numbers, and new ones fol
       "select string_agg(customer_id || ':' || number, ' ' order by id) from reward"
     ) == [[some("2:1 1:1 2:2 1:2 1:3")]]
     expect_refused("reward_keeps_level", "update reward set level = 9")  // The rules are on again.
+    expect helpers.pay_out("a").int_at("total_cents") == 4 + 500
   })
 }

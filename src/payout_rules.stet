@@ -1,5 +1,5 @@
-// The migrations by which the database keeps a payout run in order with whatever overlaps it. To
-// change one, replace its function in a new step.
+// The migrations by which the database keeps a payout run in order with whatever overlaps it, and
+// checks its payouts. To change one, replace its function in a new step.
 //
 // Each advisory lock's key is the id of a table, so that it's this schema's own.
 import server/db
@@ -72,5 +72,36 @@ pub const order_refunds_and_runs = db.step(
     end $$;
 
     create trigger date_refund before insert on refund for each row execute function date_refund()
+    """,
+)
+
+// This works out what's owed again, by the dates that a statement goes by, so that a slip in the
+// server can't pay too much. It runs once for all of a run's payouts.
+pub const check_new_payouts = db.step(
+  "check_new_payouts",
+  """
+    -- A plan is kept from when the tables were small, so a scan in it would run for every payout.
+    create function check_new_payouts() returns trigger language plpgsql
+    set enable_seqscan = off set jit = off as $$
+    begin
+      perform
+        check_rule('payee_is_not_paused', not exists (
+          select 1 from added
+          where (select payouts_paused from customer where id = added.customer_id))),
+        check_rule('payout_was_owed', not exists (
+          select 1 from added
+          where (
+            select sum(cents) from payout where customer_id = added.customer_id
+              and (returned_at is null or returned_at > added.paid_at))
+          > (
+            select coalesce(sum(cents - case when reversed_cents = 0 then 0 else (
+              select coalesce(sum(cents), 0) from reversal where reward_id = reward.id
+                and (select posted_at from refund where id = refund_id) < added.paid_at) end), 0)
+            from reward where customer_id = added.customer_id and releases_at <= added.paid_at)));
+      return null;
+    end $$;
+
+    create trigger check_new_payouts after insert on payout referencing new table as added
+      for each statement execute function check_new_payouts()
     """,
 )
