@@ -44,7 +44,7 @@
 - A returned payout is owed again from that moment. Its run's count and total stay as they were.
 - A payout doesn't lower a statement's `released_cents`. A payout's `number` counts that customer's own from 1.
 - Lines with the same time come in this order: awards, releases, payouts by number with each one's return after it, and reversals.
-- Runs take turns. A pause waits for a run that's at work, so no run pays a customer once their pause has been answered. Purchases, refunds and returns go on during a run, and what they add to what's owed may be left for the next.
+- Runs take turns. Everything else goes on during a run, and a purchase, a return or a pause that overlaps one may count as coming after it, even if it's answered first. So after pausing a customer, check any run that was already at work.
 - A refund that comes too late for a run is never dated before it, unless its rewards were still held at that run. If it would be, because they overlap or the clock was set back, it's dated a microsecond after the run.
 - If the clock is set back, a run isn't dated before the last run, or a return before its payout. A run still deducts every refund and payout, and doesn't pay a release or a return that's now in the future. Like statements, `GET /balances` leaves out whatever is dated later than the present.
 

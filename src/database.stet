@@ -236,6 +236,8 @@ pub Migrations is db.Schema {
       "add_payouts_paused",
       "alter table customer add payouts_paused boolean not null default false",
     ),
+    // A foreign key to the customer would have a run lock everyone that it pays. The rule
+    // `payout_was_owed` already refuses anyone who has no rewards.
     db.step(
       "create_payout",
       """
@@ -252,7 +254,7 @@ pub Migrations is db.Schema {
           id bigserial primary key,
           run_id bigint not null,
           paid_at timestamptz not null,
-          customer_id bigint not null references customer,
+          customer_id bigint not null,
           number bigint not null,
           cents bigint not null check (cents > 0),
           returned_at timestamptz check (returned_at >= paid_at),

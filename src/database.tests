@@ -106,19 +106,17 @@ fn payout_of(customer_id: Int, cents: Int) -> Sql {
     """
 }
 
-test "the database refuses a payout that's held, refunded, already paid or paused" {
+test "the database refuses a payout that's held, refunded or already paid" {
   with_refunded_purchase(() => {
     expect_refused("payout_was_owed", payout_of(2, 1))
     helpers.skip_to("2027-04-01T00:00:00Z")
     expect_refused("payout_was_owed", payout_of(2, 251))
     expect_refused("payout_was_owed", payout_of(3, 1))
+    expect_refused("payout_was_owed", payout_of(99, 1))
     send(payout_of(2, 250))
     expect_refused("payout_was_owed", payout_of(2, 1))
     send("update payout set returned_at = now()")
     send(payout_of(2, 250))
-
-    helpers.set_paused(1, true)
-    expect_refused("payee_is_not_paused", payout_of(1, 150))
   })
 }
 

@@ -41,12 +41,12 @@ pub fn set_clock(to: Moment) {
   }
 }
 
-// Keeps the rows that `query` locks, so that a request which needs one stops partway through.
+// Keeps the locks that `query` takes, so that a request which needs one stops partway through.
 pub fn hold_locks(query: Sql, duration: Duration) {
   end = Clock.monotonic() + duration
   with db.Pool = db.new_pool(), db.Db = test_db.of_scene() {
     db.read_committed(tx => {
-      expect tx.execute_and_count(db.unchecked(query)) > 0
+      _ = tx.execute_and_count(db.unchecked(query))
 
       // A transaction can't sleep, but each statement takes a little of the scene's time.
       while Clock.monotonic() < end { _ = tx.one<Int>("select 1") }

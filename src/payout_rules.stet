@@ -1,6 +1,10 @@
 // The migrations by which the database keeps a payout run in order with whatever overlaps it, and
 // checks its payouts. To change one, replace its function in a new step.
 //
+// Nothing but another run may wait for a run. While a serializable transaction waits, Postgres
+// keeps the predicate locks of all the others, and under load it runs out of room for them in
+// seconds.
+//
 // Each advisory lock's key is the id of a table, so that it's this schema's own.
 import server/db
 
@@ -10,17 +14,7 @@ pub const take_turns_to_pay = db.step(
     -- Waits for any other run to end. At read committed, later statements then see its payouts.
     create function take_turn_to_pay() returns void language sql as $$
       select pg_advisory_xact_lock('payout_run'::regclass::oid::bigint)
-    $$;
-
-    -- Otherwise a run could still pay a customer after their pause had been answered.
-    create function wait_for_run() returns trigger language plpgsql as $$
-    begin
-      perform take_turn_to_pay();
-      return null;
-    end $$;
-
-    create trigger wait_for_run before update of payouts_paused on customer
-      for each statement execute function wait_for_run()
+    $$
     """,
 )
 
@@ -84,20 +78,16 @@ pub const check_new_payouts = db.step(
     create function check_new_payouts() returns trigger language plpgsql
     set enable_seqscan = off set jit = off as $$
     begin
-      perform
-        check_rule('payee_is_not_paused', not exists (
-          select 1 from added
-          where (select payouts_paused from customer where id = added.customer_id))),
-        check_rule('payout_was_owed', not exists (
-          select 1 from added
-          where (
-            select sum(cents) from payout where customer_id = added.customer_id
-              and (returned_at is null or returned_at > added.paid_at))
-          > (
-            select coalesce(sum(cents - case when reversed_cents = 0 then 0 else (
-              select coalesce(sum(cents), 0) from reversal where reward_id = reward.id
-                and (select posted_at from refund where id = refund_id) < added.paid_at) end), 0)
-            from reward where customer_id = added.customer_id and releases_at <= added.paid_at)));
+      perform check_rule('payout_was_owed', not exists (
+        select 1 from added
+        where (
+          select sum(cents) from payout where customer_id = added.customer_id
+            and (returned_at is null or returned_at > added.paid_at))
+        > (
+          select coalesce(sum(cents - case when reversed_cents = 0 then 0 else (
+            select coalesce(sum(cents), 0) from reversal where reward_id = reward.id
+              and (select posted_at from refund where id = refund_id) < added.paid_at) end), 0)
+          from reward where customer_id = added.customer_id and releases_at <= added.paid_at)));
       return null;
     end $$;
 

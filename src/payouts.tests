@@ -203,7 +203,7 @@ test "a run needs a reference and a minimum of at least a cent" {
 
 // ## Runs that overlap other writes
 
-// Sends `first`, which stops at the rows that `query` locks, and sends `second` in the meantime.
+// Sends `first`, which stops at what `query` locks, and sends `second` in the meantime.
 fn overlap(
   query: Sql,
   first: concurrent fn() -> Reply,
@@ -258,19 +258,16 @@ test "a refund that began before a run, but is too late for it, is dated after i
   })
 }
 
-// A run stops here when it has decided its payouts, and is saving them.
-const anns_row: Sql = "select id from customer where id = 1 for update"
-
-test "purchases and refunds go on during a run, and don't make it fail" {
+test "other writes go on during a run, which counts those that are saved before it reads" {
   with_purchase(released_at_once, () => {
-    _ = (helpers.enroll("Di"), helpers.enroll("Ed", 4))
     set_clock(noon("03-02"))
     (run, _) = overlap(
-      anns_row,
+      "lock table payout in share mode",
       () => pay_out("a"),
       () => {
         set_clock(noon("03-02") - 1s)
-        (bought, refunded) = (buy("p2", 5), refund("r1", 1, 2500))
+        helpers.set_paused(ann, true)
+        (bought, refunded) = (buy("p2", cy), refund("r1", 1, 2500))
         expect bought.status() == 201 and refunded.status() == 201
         expect test_db.rows("select id from payout_run").is_empty()
         refunded
@@ -278,23 +275,8 @@ test "purchases and refunds go on during a run, and don't make it fail" {
     )
 
     set_clock(noon("03-03"))
-    expect paid(run) == [(ann, 1, 300), (bo, 1, 500)] and paid(pay_out("b")) == [(4, 1, 500)]
-    expect lines(statement(bo, "03"))[2..] == ["paid 500", "reversed_after_release 125"]
-  })
-}
-
-test "a pause isn't answered while a run could still pay that customer" {
-  with_purchase(released_at_once, () => {
-    (_, seen) = overlap(
-      anns_row,
-      () => pay_out("a"),
-      () => {
-        helpers.set_paused(bo, true)
-        statement(bo, "03")
-      },
-    )
-
-    expect seen.int_at("paid_cents") == 500
+    expect paid(run) == [(bo, 1, 875)]
+    expect lines(statement(bo, "03"))[4..] == ["paid 875", "reversed_after_release 125"]
   })
 }
 
