@@ -58,6 +58,9 @@ data Totals is Json, Row { held_cents: Int, owed_cents: Int, debt_cents: Int }
 data Balances is Json { customers: Page<Balance>, totals: format.Flat<Totals> }
 
 fn list_balances(billing: Billing, edit tx: Tx, paging: Paging) -> Balances {
+  // When the tables' statistics are stale, Postgres takes far longer to compile these than to run
+  // them.
+  _ = tx.one<Text>("select set_config('jit', 'off', true)")
   rows = balances(billing, calendar.now(edit tx))
   totals = row.required(tx.one<Totals>("""
     select coalesce(sum(held_cents), 0)::bigint as held_cents,
