@@ -1,26 +1,14 @@
 #!/usr/bin/env python3
 """The largest amounts, the most levels, a very deep chain and a busy month, on the built server."""
-import os
-import subprocess
 import sys
 import time
 
 sys.dont_write_bytecode = True
-from support.service import running
+from support.service import loading_the_past, running, sql
 
 DEPTH = 100_000
 PURCHASES = 50_000
 MAX_CENTS = 100_000_000_000
-
-
-def sql(statement):
-    command = ["psql", os.environ["DATABASE_URL"], "-qX", "-v", "ON_ERROR_STOP=1", "-c", statement]
-    subprocess.run(command, check=True)
-
-
-def switch_award_checks(verb):
-    for table in ["purchase", "reward"]:
-        sql(f"alter table {table} {verb} trigger check_new_{table}")
 
 
 def timed(status, method, path, body=None):
@@ -58,25 +46,23 @@ with running() as server:
     rest = timed(201, "POST", path, {"reference": "r2", "amount_cents": MAX_CENTS - 1})
     assert [a["cents"] + b["cents"] for a, b in zip(first["reversals"], rest["reversals"])] == awarded
 
-    # Customer 1 earned a cent from each of many purchases, and one in ten was refunded. They're in the
-    # past, so they're loaded without the checks that a new purchase and its rewards get.
-    switch_award_checks("disable")
-    sql(f"""
-        insert into purchase (reference, buyer_id, amount_cents, refunded_cents, plan_id, pool_cents,
-            posted_at, refund_period_ends_at, original_inviter_id, original_invitee_id)
-        select 'old' || n, n + 1, 100, (n % 10 = 0)::int * 100, 1, 10,
-            '2020-01-01Z'::timestamptz + n * interval '1s',
-            '2020-01-10Z'::timestamptz + n * interval '1s', 1, n + 1
-        from generate_series(1, {PURCHASES}) n;
-        insert into reward (purchase_id, customer_id, level, cents, reversed_cents, awarded_at, releases_at)
-        select id, 1, 1, 1, refunded_cents / 100, posted_at, refund_period_ends_at
-        from purchase where reference like 'old%';
-        insert into refund (reference, purchase_id, amount_cents, posted_at)
-        select reference, id, 100, posted_at from purchase where refunded_cents = 100;
-        insert into reversal (refund_id, reward_id, cents)
-        select refund.id, reward.id, 1 from refund join reward using (purchase_id)
-        where refund.reference like 'old%'""")
-    switch_award_checks("enable")
+    # Customer 1 earned a cent from each of many purchases, and one in ten was refunded.
+    with loading_the_past():
+        sql(f"""
+            insert into purchase (reference, buyer_id, amount_cents, refunded_cents, plan_id, pool_cents,
+                posted_at, refund_period_ends_at, original_inviter_id, original_invitee_id)
+            select 'old' || n, n + 1, 100, (n % 10 = 0)::int * 100, 1, 10,
+                '2020-01-01Z'::timestamptz + n * interval '1s',
+                '2020-01-10Z'::timestamptz + n * interval '1s', 1, n + 1
+            from generate_series(1, {PURCHASES}) n;
+            insert into reward (purchase_id, customer_id, level, cents, reversed_cents, awarded_at, releases_at)
+            select id, 1, 1, 1, refunded_cents / 100, posted_at, refund_period_ends_at
+            from purchase where reference like 'old%';
+            insert into refund (reference, purchase_id, amount_cents, posted_at)
+            select reference, id, 100, posted_at from purchase where refunded_cents = 100;
+            insert into reversal (refund_id, reward_id, cents)
+            select refund.id, reward.id, 1 from refund join reward using (purchase_id)
+            where refund.reference like 'old%'""")
 
     statement = timed(200, "GET", "/customers/1/statements/2020-01")
     kept = PURCHASES * 9 // 10
@@ -90,3 +76,15 @@ with running() as server:
     sql("update customer set is_active = false where id > 200")
     far = timed(201, "POST", "/purchases", {"reference": "far", "buyer_id": DEPTH, "amount_cents": 10_000})
     assert [reward["customer_id"] for reward in far["rewards"]] == list(range(200, 60, -1))
+
+    # A payout adds up many rewards, so it may be more than any purchase could be.
+    timed(201, "POST", "/plans", {
+        "pool_bps": 10_000, "max_pool_cents": MAX_CENTS, "level_bps": [10_000],
+        "monthly_cap_cents": MAX_CENTS, "refund_days": 0,
+    })
+    most = timed(201, "POST", "/purchases", {"reference": "most", "buyer_id": 2, "amount_cents": MAX_CENTS})
+    owed = kept + most["rewards"][0]["cents"]
+    assert timed(200, "GET", "/balances")["owed_cents"] == owed > MAX_CENTS
+    run = timed(201, "POST", "/payout-runs", {"reference": name, "minimum_cents": owed})
+    assert (run["payout_count"], run["total_cents"]) == (1, owed)
+    assert timed(200, "POST", "/payouts/1/return")["cents"] == owed

@@ -53,3 +53,18 @@ def running(copy=0):
     finally:
         process.terminate()
         process.wait(60)
+
+
+def sql(statement):
+    command = ["psql", os.environ["DATABASE_URL"], "-qX", "-v", "ON_ERROR_STOP=1", "-c", statement]
+    subprocess.run(command, check=True)
+
+
+@contextlib.contextmanager
+def loading_the_past():
+    """Switches off the checks that a new purchase and its rewards get, which refuse an old date."""
+    for table in ["purchase", "reward"]:
+        sql(f"alter table {table} disable trigger check_new_{table}")
+    yield
+    for table in ["purchase", "reward"]:
+        sql(f"alter table {table} enable trigger check_new_{table}")
