@@ -17,7 +17,7 @@
 ## Other rules
 - There's one currency. An amount in a plan, a purchase or a refund is at most 100,000,000,000 cents, a refund period at most 3,650 days, and a name or a reference at most 200 characters.
 - Days and months are in UTC.
-- A purchase or a refund is dated when it's posted, and can't be backdated. A purchase uses the plan, the chain and the active customers of that moment.
+- A purchase, a refund or a run is dated when it's posted, and can't be backdated. A purchase uses the plan, the chain and the active customers of that moment.
 - A purchase that overlaps a change of plan, referrer or activity may count as coming before it, even if the change is answered first. So may a request that's already at work in the database when its token ends.
 - A purchase is refused with 409 until there's a plan. To pause rewards, set a plan whose `pool_bps` is 0.
 - An inactive customer doesn't use up a level, so their share goes to the next active customer up the chain.
@@ -54,3 +54,4 @@
 - A customer's token doesn't end when the member of staff who issued it leaves. Someone who kept a copy can read that customer's statements until it's replaced, and nothing records who issued it.
 - Each page of the report ranks the invitations afresh, so one that rises past the pages already read is left out, and one that falls may be shown twice.
 - A customer may get any number of rewards that fits under the cap. But each purchase adds up its earners' rewards for the month, so it takes about 7 ms at first, 40 ms after 50,000 and 140 ms after 200,000. Purchases with an earner in common take turns.
+- A run, and each page of the balances, adds up every reward ever made, and has 30 s like any request. A run that pays 50,000 customers takes about 2.5 s, or 4.5 s with a million rewards. A page takes about 0.2 s, or 1.6 s.

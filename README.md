@@ -1,6 +1,6 @@
 # Referral Reward Chains
 
-An HTTP service on Postgres that shares a capped reward up the chain of customers who invited a buyer, and reverses exactly those rewards after a refund. Billing staff post purchases and refunds, marketers set the rates and see which invitations paid off, and customers get monthly statements. NOTES.md has the rules, and the choices that SPEC.md left open.
+An HTTP service on Postgres that shares a capped reward up the chain of customers who invited a buyer, and reverses exactly those rewards after a refund. Billing staff post purchases and refunds and pay out released rewards, marketers set the rates and see which invitations paid off, and customers get monthly statements. NOTES.md has the rules, and the choices that SPEC.md left open.
 
 ## Run it
 Build it with `stet release`. It needs Postgres 14 or later, and creates its tables when it starts. Several copies can share one database.
@@ -39,15 +39,21 @@ Send a token as `Authorization: Bearer …`. The admin can also do all that bill
 | `GET /customers`, `GET /customers/:id` | billing | |
 | `PUT /customers/:id/referrer` | billing | `referrer_id`, or null for nobody. A loop gets 409 |
 | `PUT /customers/:id/active` | billing | `is_active` |
+| `PUT /customers/:id/payouts-paused` | billing | `payouts_paused`. Runs pass over a paused customer |
 | `POST /customers/:id/token` | billing | Gives the customer a new `token` in place of the last |
 | `POST /purchases` | billing | `reference`, `buyer_id` and `amount_cents`. Gives the rewards |
 | `POST /purchases/:id/refunds` | billing | `reference` and `amount_cents`. Gives the reversals |
 | `GET /purchases/:id`, `GET /purchases/:id/refunds` | billing | |
+| `POST /payout-runs` | billing | `reference` and `minimum_cents`. Pays everyone who is owed at least that, and gives the `payout_count` and `total_cents` |
+| `GET /payout-runs` | billing | Newest first |
+| `GET /payout-runs/:id/payouts` | billing | What the bank should send, in order of customer |
+| `POST /payouts/:id/return` | billing | Records that the bank sent it back, so that it's owed again |
+| `GET /balances` | billing | The `customers` who have something held or owed, or a debt, and the totals of all three |
 | `POST /plans` | marketers | The terms below, for purchases from now on |
 | `GET /plans` | any staff | Newest first, so the first is in force |
 | `GET /reports/invitations?from=&to=` | marketers | Original invitations, most lasting revenue first. The optional dates pick the purchases |
 | `GET /me` | customers | Their own record, with their id |
-| `GET /customers/:id/statements/2027-03` | that customer, billing | The month's opening and closing balances, held and released, and its lines |
+| `GET /customers/:id/statements/2027-03` | that customer, billing | The month's opening and closing balances, held, released and owed, its totals and its lines |
 | `GET /healthz` | anyone | |
 
 | A plan's terms | |
@@ -57,7 +63,7 @@ Send a token as `Authorization: Bearer …`. The admin can also do all that bill
 | `monthly_cap_cents` | The most that one customer earns in a month |
 | `refund_days` | How long rewards are held |
 
-A `reference` is the billing system's own id. Sending one again gives the same purchase or refund, or 409 if the details differ. To retry another write safely, send an `idempotency-key` header. A list, or a statement's lines, comes in pages of up to 200: pass its `next` as `?after=`. An error is `{"error": "…"}`, often with a `code` or a `field`.
+A `reference` is the billing system's own id. Sending one again gives the same purchase, refund or run, or 409 if the details differ. A run goes by its reference alone. To retry another write safely, send an `idempotency-key` header. A list, or a statement's lines, comes in pages of up to 200: pass its `next` as `?after=`. An error is `{"error": "…"}`, often with a `code` or a `field`.
 
 ## What's proved, checked and tested
 The numbers are those of the rules in NOTES.md.
@@ -68,31 +74,36 @@ These hold for every input to a function on plain values. No proof covers the SQ
 - The levels go to the nearest active customers of the chain that was read, in order. No reward takes a customer past the cap, given what they were found to have earned that month (4).
 - However a refund is split up, a reward loses the refunded part of itself, rounded up to a cent. It never loses more than was awarded, and a full refund takes it all (2).
 - The original invitation is the top link of the chain that was read.
-- Given the sums of each kind of line, a statement's totals and balances are right, and no cent appears or vanishes between its opening and its closing. Finding the lines, summing them, and that no balance is below zero are only tested.
+- Given the sums of each kind of line, a statement's totals and balances are right, and no cent appears or vanishes between its opening and its closing. What it shows as owed is the released balance, less the payouts, plus the returns. Finding the lines, summing them, and that no other balance is below zero are only tested.
 
-The first three are in src/rewards.stet, which is also proved not to overflow.
+The first three are in src/rewards.stet, which is also proved not to overflow. A run and the balances are worked out in SQL, so nothing about them is proved.
 
 ### Checked by the database
-It refuses these at run time, whichever program writes (src/database.stet and src/award_rules.stet):
+It refuses these at run time, whichever program writes (src/database.stet, src/award_rules.stet and src/payout_rules.stet):
 - Rewards that add up to more than their pool, or a pool that isn't what the plan in force gives (1).
 - Refunds that exceed their purchase, or a reward whose reversals don't add up to its refunded part (2).
 - A customer who is their own referrer (3).
 - A reward to the buyer, to an inactive customer, or to anyone but the customer at that level of the chain. A reward above its level's share, past the monthly cap, or added after its purchase (4).
 - A backdated purchase, a refund period that isn't the plan's, or a reward with another release time (5).
 - A reference that's used twice (6).
-- Any change to a saved plan, purchase, reward, refund or reversal, apart from the running totals of refunds. Deleting one of those, or a customer.
+- A payout of more than its customer was owed at its time, or a second payout with the same number (9).
+- Any change to a saved plan, purchase, reward, refund, reversal, run or payout, apart from the running totals of refunds, a run's true count and total, and one return of each payout. Deleting one of those, or a customer.
+
+It also makes runs take turns, and dates a refund after any run that it was too late for (9).
 
 Where that stops:
 - The checks against the plan, the chain and the cap are made as a row is added, so rows from before those checks existed weren't put through them.
 - It doesn't notice a reward that's too small or left out, a wrong original invitation, a refund's date, or which refund a reversal is listed under. A refund that another program dates before its purchase makes the statements in between show a negative balance.
+- It doesn't notice a payout that's too small, left out, under its run's minimum or to a paused customer, or one that another program adds to an earlier run.
 - The checks catch mistakes, and not a writer who sets out to get round them. One can pass the cap, for example, by marking rewards as reversed for part of a transaction.
 - Another program has to add rewards in a serializable transaction. The tables' owner can switch the checks off, as loading past purchases requires.
 
 ### Only tested
-- **Exact answers.** Random histories are compared with a plain model: each purchase's rewards and levels, each refund's reversals, every month's whole statement, and the report's columns, order and dates. The clock is set back in some of them.
+- **Exact answers.** Random histories are compared with a plain model: each purchase's rewards and levels, each refund's reversals, each run's payouts, the balances, every month's whole statement, and the report's columns, order and dates. The clock is set back in some of them.
 - **When a reward shows as released (5).** Statements, refunds and the report are tried at the very moment, and a microsecond before it. So are the ends of months and days.
-- **Who may call what, and what a customer can learn (7).** Customers with equal rewards get the same statements, cursors included, whoever bought and for how much. No route's reply to a customer changes with a purchase that rewarded only someone else.
+- **That no statement shows a payout of more than was owed (9).** The statements of those histories are read down line by line. Refunds are also stopped partway while a run overtakes them, and the other way round.
+- **Who may call what, and what a customer can learn (7).** Customers with equal rewards and payouts get the same statements, cursors included, whoever bought, for how much, and whichever runs paid them. No route's reply to a customer changes with a purchase and a run that were only for someone else.
 - **That an ended token stops working (8).** Each role tries each of its routes while its token is replaced or revoked.
-- **Races, crashes and retries (6).** Purchases race each other, refunds, and changes of referrer, activity and plan. A sample of the possible timings and faults is tried.
+- **Races, crashes and retries (6).** Purchases race each other, refunds, and changes of referrer, activity and plan. Runs race each other, purchases, refunds, returns and pauses. A sample of the possible timings and faults is tried.
 
-The scripts in test/, which need Python, psql and curl, race two real copies of the server, and try a chain of 100,000 customers and a month of 50,000 rewards.
+The scripts in test/, which need Python, psql and curl, race two real copies of the server, and try a chain of 100,000 customers, a month of 50,000 rewards, and a run that pays 50,000 customers while purchases and refunds are being posted.
