@@ -1,7 +1,7 @@
 # Notes
 
 ## Open questions
-- **Should customers see that their payouts are paused?** They do, since `GET /me` gives their record, which has `payouts_paused`. That helps with wrong bank details, but it can warn someone who is suspected of fraud.
+- **Should a customer with held rewards have to wait to be settled?** They do: the answer is 409 `cannot_settle`, and says until when. The ticket asks to pay all that they've earned, but paying held rewards would break rules 5 and 9, and paying only the rest would break rule 10. An active customer whose invitees keep buying may always have something held, so make them inactive first.
 
 ## What must always hold
 1. The rewards for a purchase never add up to more than its pool, in whole cents.
@@ -13,6 +13,8 @@
 7. A customer sees only their own rewards and payouts, and can't count anyone else's. Only billing staff post money or pay it out, and only marketers set rates, apart from the admin, who can do both.
 8. A token that's been replaced or revoked gets 401, even for a request that was still being sent.
 9. No cent is paid twice, and no payout is more than its customer's statement shows that they were owed at that moment, however runs, refunds and returns overlap or are sent again.
+10. A settlement clears its customer's account, and pays nobody else.
+11. Sending a settlement again pays nothing more.
 
 ## Other rules
 - There's one currency. An amount in a plan, a purchase or a refund is at most 100,000,000,000 cents, a refund period at most 3,650 days, and a name or a reference at most 200 characters.
@@ -41,12 +43,20 @@
 - A customer is owed their released balance, less their payouts that haven't been returned. Held rewards never count, and rewards that were released before there were payouts count as unpaid.
 - A late refund can take what's owed below zero, and no other balance can be. Later releases clear that debt before anything more is paid. Nothing collects it or writes it off.
 - A run gives each customer who is owed at least its minimum one payout of all that they're owed, even if they're inactive. It passes over a paused customer, who still earns and is still owed.
+- Customers see that their payouts are paused, in `GET /me`.
 - A returned payout is owed again from that moment. Its run's count and total stay as they were.
 - A payout doesn't lower a statement's `released_cents`. A payout's `number` counts that customer's own from 1.
 - Lines with the same time come in this order: awards, releases, payouts by number with each one's return after it, and reversals.
 - Runs take turns. Everything else goes on during a run, and a purchase, a return or a pause that overlaps one may count as coming after it, even if it's answered first. So after pausing a customer, check any run that was already at work.
 - A refund that comes too late for a run is never dated before it, unless its rewards were still held at that run. If it would be, because they overlap or the clock was set back, it's dated a microsecond after the run.
 - If the clock is set back, a run isn't dated before the last run, or a return before its payout. A run still deducts every refund and payout, and doesn't pay a release or a return that's now in the future. Like statements, `GET /balances` leaves out whatever is dated later than the present.
+
+### Settlements
+- A settlement is a run, so it takes its turn with the others, and the rules above on overlaps and dates apply to it.
+- It's refused while the customer is paused, has any cent held, or is owed nothing or less. A held reward that's been reversed in full doesn't count.
+- Sending it again gives the same run, even if the customer has since been paused, earned more or had the payout returned. An unknown customer gets 404, even with a used reference.
+- It doesn't close the account. A later reward, refund or return puts the customer back in the balances.
+- If the clock is set back, a return or a release that's now in the future counts as held. But a return, or a reward with no refund period, that's dated after the settlement just comes after it. The balances show a settlement once the clock reaches its date.
 
 ### Known limits
 - A statement shows each reward's time, level and cents. So someone who invited one person can tell who bought, and someone who knows the rates can estimate the price.
