@@ -288,5 +288,7 @@ pub Migrations is db.Schema {
     ),
     db_rules.on_delete("run_is_kept", "payout_run", "false"),
     db_rules.on_delete("payout_is_kept", "payout", "false"),
+    // Only a settlement has one. With a foreign key, a change of token could wait for a run.
+    db.step("add_run_customer", "alter table payout_run add customer_id bigint"),
   ]
 }

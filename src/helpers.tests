@@ -141,6 +141,11 @@ pub fn pay_out(reference: Str, minimum_cents: Int = 1) -> Reply {
   admin().post("/payout-runs", body)
 }
 
+pub fn settle(reference: Str, customer_id: Int) -> Reply {
+  admin()
+    .post("/customers/{customer_id}/settle", json.object().put("reference", reference).finish())
+}
+
 pub fn send_back(payout_id: Int) -> Reply { admin().post("/payouts/{payout_id}/return", "") }
 
 pub data Payout { id: Int, customer_id: Int, number: Int, cents: Int, returned_at: Moment? }

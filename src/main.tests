@@ -61,6 +61,7 @@ const routes: List<(Text, Text, Text)> = [
   ("POST", "/purchases/1/refunds", "bea"),
   ("GET", "/purchases/1/refunds", "bea"),
   ("POST", "/payout-runs", "bea"),
+  ("POST", "/customers/1/settle", "bea"),
   ("GET", "/payout-runs", "bea"),
   ("GET", "/payout-runs/1/payouts", "bea"),
   ("POST", "/payouts/1/return", "bea"),
@@ -123,8 +124,8 @@ test "no route serves a request that's finished after its token was replaced or 
 }
 
 // Each customer has invited someone, who made a purchase that was partly refunded. What was left of
-// the reward was paid out, returned and paid again, so the next customer's runs have nothing to
-// pay.
+// the reward was paid out and returned twice, and then settled, so the next customer's runs have
+// nothing to pay.
 fn set_up_customer(name: Str) -> Customer {
   set_plan(Terms { ..helpers.usual_terms, refund_days: 0 })
   chain = add_chain([name, "{name}'s friend"])
@@ -134,7 +135,9 @@ fn set_up_customer(name: Str) -> Customer {
   helpers.set_paused(chain[0], false)
   run_id = helpers.pay_out("{name}'s run").int_at("id")
   _ = helpers.send_back(admin().get("/payout-runs/{run_id}/payouts").int_at("items.0.id"))
-  _ = helpers.pay_out("{name}'s second run")
+  second_id = helpers.pay_out("{name}'s second run").int_at("id")
+  _ = helpers.send_back(admin().get("/payout-runs/{second_id}/payouts").int_at("items.0.id"))
+  _ = helpers.settle("{name}'s settlement", chain[0])
 
   customer = helpers.as_customer(name, chain[0])
   path = "/customers/{chain[0]}/statements/2027-03"
@@ -155,6 +158,7 @@ fn set_up_customer(name: Str) -> Customer {
       "/customers/:id/active",
       "/customers/:id/payouts-paused",
       "/customers/:id/referrer",
+      "/customers/:id/settle",
       "/customers/:id/token",
     ],
   }

@@ -1,5 +1,6 @@
 // Billing staff start a run, which decides and records a payout for each customer who is owed
-// enough. The bank moves the money, and may send a payout back.
+// enough. A settlement is a run that clears one customer's account. The bank moves the money, and
+// may send a payout back.
 import error
 import json { Json }
 import sql { Row }
@@ -13,6 +14,7 @@ import ./inputs { Paging, Reference }
 
 pub fn add_routes(edit router: http.Router<User>) {
   router.write("POST /payout-runs", post_run)
+  router.write("POST /customers/:id/settle", post_settlement)
   router.read("GET /payout-runs", list_runs)
   router.query("GET /payout-runs/:id/payouts", list_payouts)
   router.change("POST /payouts/:id/return", return_payout)
@@ -27,6 +29,7 @@ data Run is Json, Row {
   posted_at: Moment,
   payout_count: Int,
   total_cents: Int,
+  customer_id: Int?,  // Only a settlement has one.
 }
 
 data Payout is Row { id: Int, customer_id: Int, number: Int, cents: Int, returned_at: Moment? }
@@ -53,41 +56,61 @@ fn return_payout(billing: Billing, edit tx: Tx, id: Int) -> Payout {
 
 data NewRun is Json { reference: Reference, minimum_cents: Minimum }
 
+fn post_run(billing: Billing, new: NewRun) -> Created<Run> {
+  Created(run_once(billing, new, customer_id: none))
+}
+
+data NewSettlement is Json { reference: Reference }
+
+fn post_settlement(billing: Billing, id: Int, new: NewSettlement) -> Created<Run> {
+  customer_id =
+    error.found(db.one<Int>("select id from {access.customers(billing)} where id = {id}"))
+  Created(run_once(billing, NewRun { reference: new.reference, minimum_cents: 1 }, customer_id))
+}
+
 // A run reads everyone's rewards, so as a serializable transaction it would keep losing to
 // purchases and refunds. It relies on the locks in payout_rules.stet instead.
-fn post_run(billing: Billing, new: NewRun) -> Created<Run> {
+fn run_once(billing: Billing, new: NewRun, customer_id: Int?) -> Run {
   run = db.read_committed(tx => {
     tx.execute("select take_turn_to_pay()")
     tx.one<Run>("select * from {access.payout_runs(billing)} where reference = {new.reference}")
-      else add_run(billing, edit tx, new)
+      else if customer_id is some(id) {
+        add_settlement(billing, edit tx, new, id)
+      } else {
+        add_run(billing, edit tx, new)
+      }
   })
 
-  if run.minimum_cents != new.minimum_cents {
+  if run.minimum_cents != new.minimum_cents or run.customer_id != customer_id {
     fail error.conflict("another run has that reference", code: "reference_used")
   }
 
-  Created(run)
+  run
 }
 
 fn add_run(billing: Billing, edit tx: Tx, new: NewRun) -> Run {
-  (runs, payouts) = (access.payout_runs(billing), access.payouts(billing))
   now = calendar.now(edit tx)
-
-  // This waits for the refunds that are dated before the run, so it has to come before `payable`.
-  run = row.required(tx.execute_one<Run>("""
-    insert into {runs} (reference, minimum_cents, posted_at)
-    values ({new.reference}, {new.minimum_cents}, {now}) returning *
-    """))
-
+  run = start_run(billing, edit tx, new, now, customer_id: none)
   tx.execute("""
-    insert into {payouts} (run_id, paid_at, customer_id, number, cents)
+    insert into {access.payouts(billing)} (run_id, paid_at, customer_id, number, cents)
     select {run.id}, {run.posted_at}, due.customer_id, due.number, due.cents
     from {payable(billing, now)} due where due.cents >= {run.minimum_cents} order by due.customer_id
     """)
+  finish_run(billing, edit tx, run)
+}
 
-  made = payouts.where("run_id = {run.id}").read_only()
+// This waits for the refunds that are dated before the run, so work out the payouts after it.
+fn start_run(billing: Billing, edit tx: Tx, new: NewRun, now: Moment, customer_id: Int?) -> Run {
   row.required(tx.execute_one<Run>("""
-    update {runs} set payout_count = (select count(*) from {made}),
+    insert into {access.payout_runs(billing)} (reference, minimum_cents, posted_at, customer_id)
+    values ({new.reference}, {new.minimum_cents}, {now}, {customer_id}) returning *
+    """))
+}
+
+fn finish_run(billing: Billing, edit tx: Tx, run: Run) -> Run {
+  made = access.payouts(billing).where("run_id = {run.id}").read_only()
+  row.required(tx.execute_one<Run>("""
+    update {access.payout_runs(billing)} set payout_count = (select count(*) from {made}),
       total_cents = (select coalesce(sum(payout.cents), 0) from {made})
     where id = {run.id} returning *
     """))
@@ -111,5 +134,71 @@ fn payable(billing: Billing, now: Moment) -> sql.Rows<Payable> {
       union all
       select id, 0, 0, true from {access.customers(billing)} where payouts_paused) entry
     group by customer_id having not bool_or(is_paused)
+    """
+}
+
+// ## Settlements
+
+fn add_settlement(billing: Billing, edit tx: Tx, new: NewRun, customer_id: Int) -> Run {
+  now = calendar.now(edit tx)
+
+  // Refuse before starting if we can, since a rollback doesn't take back the date that a run
+  // announces. The refunds that it then waits for may change the answer.
+  _ = clearing_payout(billing, edit tx, customer_id, now)
+  run = start_run(billing, edit tx, new, now, customer_id)
+  due = clearing_payout(billing, edit tx, customer_id, now)
+  tx.execute("""
+    insert into {access.payouts(billing)} (run_id, paid_at, customer_id, number, cents)
+    values ({run.id}, {run.posted_at}, {due.customer_id}, {due.number}, {due.cents})
+    """)
+  finish_run(billing, edit tx, run)
+}
+
+// `number` and `cents` are those of the customer's Payable, or 0 if they have none.
+data Account is Row { payouts_paused: Bool, held_until: Moment?, number: Int, cents: Int }
+
+// Returns the payout that would clear a customer's account, or fails with why there's none.
+fn clearing_payout(billing: Billing, edit tx: Tx, customer_id: Int, now: Moment) -> Payable {
+  due = payable(billing, now).where("customer_id = {customer_id}")
+
+  // It's one statement so that a write in between can't be half seen.
+  account = row.required(tx.one<Account>("""
+    select customer.payouts_paused, coalesce(due.number, 0) as number,
+      coalesce(due.cents, 0) as cents,
+      (select max(hold.ends_at) from {holds(billing, customer_id, now)} hold) as held_until
+    from {access.customers(billing)} left join {due} due on true where customer.id = {customer_id}
+    """))
+
+  if account.payouts_paused {
+    fail error.conflict("this customer's payouts are paused", code: "cannot_settle")
+  }
+
+  if account.held_until is some(end) {
+    fail error.conflict(
+      "this customer has rewards that are held until {end}",
+      code: "cannot_settle",
+    )
+  }
+
+  if account.cents <= 0 {
+    fail error.conflict("there's nothing to pay this customer", code: "cannot_settle")
+  }
+
+  Payable { customer_id, number: account.number, cents: account.cents }
+}
+
+data Hold is Row { ends_at: Moment }
+
+// Returns a row for each sum that a settlement would leave behind, because it isn't payable yet.
+// A return, or a reward with no refund period, is later than `now` only by an overlap or a clock
+// that was set back. If it's later than the settlement's date too, it just comes after it.
+fn holds(billing: Billing, customer_id: Int, now: Moment) -> sql.Rows<Hold> {
+  """
+    select releases_at as ends_at from {access.rewards(billing)}
+    where customer_id = {customer_id} and releases_at > {now} and cents > reversed_cents
+      and (releases_at > awarded_at or releases_at <= latest_run_at())
+    union all
+    select returned_at from {access.payouts(billing)}
+    where customer_id = {customer_id} and returned_at > {now} and returned_at <= latest_run_at()
     """
 }

@@ -3,8 +3,8 @@ import tasks
 import server/scenarios { Reply }
 import server/test_db
 import ./helpers {
-  add_chain, admin, buy, lines, moment, pay_out, refund, send_back, set_clock, set_plan, shares,
-  usual_terms, with_stopped_clock,
+  add_chain, admin, buy, lines, moment, pay_out, refund, send_back, set_clock, set_plan, settle,
+  shares, usual_terms, with_stopped_clock,
 }
 import ./rewards { Terms }
 
@@ -288,5 +288,106 @@ test "with the clock set back, a run pays nothing that's held, and follows the l
     _ = buy("p2", cy)
     run = pay_out("b")
     expect paid(run).is_empty() and moment(run.text_at("posted_at")) == noon("12-01")
+  })
+}
+
+// ## Settlements
+
+fn expect_cannot_settle(reply: Reply, why: Str) {
+  expect reply.status() == 409 and reply.text_at("code") == "cannot_settle"
+  expect reply.text_at("error").contains(why)
+}
+
+test "settlements clear one account at a time, through a return, refunds and a pause" {
+  with_purchase(usual_terms, () => {
+    set_clock(noon("04-01"))
+    ordinary = pay_out("april", 1000)
+    expect paid(ordinary).is_empty() and not ordinary.contains("customer_id")
+    helpers.set_active(bo, false)
+    records = admin().get("/customers").body
+
+    set_clock(noon("04-02"))
+    run = settle("bo-last", bo)
+    expect paid(run) == [(bo, 1, 500)] and balances().0 == [(ann, 0, 300)]
+    expect run.int_at("customer_id") == bo and run.int_at("minimum_cents") == 1
+    april = statement(bo, "04")
+    expect lines(april) == ["paid 500"]
+    expect april.json_at("closing") == `{"held_cents":0,"released_cents":500,"owed_cents":0}`
+
+    expect settle("bo-last", bo).body == run.body
+    for refused in [settle("bo-last", ann), settle("april", ann), pay_out("bo-last")] {
+      expect refused.status() == 409 and refused.text_at("code") == "reference_used"
+    }
+
+    expect_cannot_settle(settle("bo-again", bo), "nothing to pay")
+    expect_cannot_settle(settle("cy-last", cy), "nothing to pay")
+    expect admin().get("/payout-runs").json_at("items") == "[{run.body},{ordinary.body}]"
+
+    set_clock(noon("04-03"))
+    expect send_back(1).status() == 200 and settle("bo-last", bo).body == run.body
+    expect balances().0 == [(ann, 0, 300), (bo, 0, 500)]
+    set_clock(noon("04-04"))
+    expect shares(refund("r1", 1, 2500), "reversals") == [(bo, 125), (ann, 75)]
+    set_clock(noon("04-05"))
+    expect paid(settle("bo-again", bo)) == [(bo, 2, 375)]
+
+    set_clock(noon("04-06"))
+    helpers.set_paused(ann, true)
+    expect_cannot_settle(settle("ann-last", ann), "paused")
+    helpers.set_paused(ann, false)
+    expect paid(settle("ann-last", ann)) == [(ann, 1, 225)] and balances().0.is_empty()
+    expect admin().get("/customers").body == records
+
+    set_clock(noon("04-07"))
+    _ = refund("r2", 1, 2500)
+    expect_cannot_settle(settle("bo-third", bo), "nothing to pay")
+    expect balances().0 == [(ann, 0, -75), (bo, 0, -125)]
+  })
+}
+
+test "an account can't be settled until its last reward is released" {
+  with_purchase(usual_terms, () => {
+    expect_cannot_settle(settle("a", bo), "held until 2027-03-31T12:00:00")
+    set_clock(noon("03-10"))
+    expect shares(buy("p2", cy, 20)) == [(bo, 1)]
+
+    set_clock(noon("04-09") - 1us)
+    expect_cannot_settle(settle("a", bo), "held until 2027-04-09T12:00:00")
+    expect balances().0 == [(ann, 0, 300), (bo, 1, 500)]
+    expect paid(settle("b", ann)) == [(ann, 1, 300)]
+
+    set_clock(noon("04-09"))
+    expect paid(settle("a", bo)) == [(bo, 1, 501)] and balances().0.is_empty()
+  })
+}
+
+test "one cent is settled, and a held reward that's been reversed in full doesn't stop it" {
+  with_purchase(usual_terms, () => {
+    set_clock(noon("04-01"))
+    _ = (refund("r1", 1, 9980), buy("p2", cy), refund("r2", 2, 10_000))
+    expect paid(settle("a", bo)) == [(bo, 1, 1)] and balances().0.is_empty()
+  })
+}
+
+test "copies of a settlement get the same run, whether they're sent together or later" {
+  with_purchase(released_at_once, () => {
+    runs = simulate(only: [], () => tasks.map_index(5, _ => settle("a", bo)))
+    expect runs.all(run => run.status() == 201 and run.body == runs[0].body)
+    expect paid(runs[0]) == [(bo, 1, 500)] and balances().0 == [(ann, 0, 300)]
+
+    _ = buy("p2", cy)
+    expect settle("a", bo).body == runs[0].body
+    helpers.set_paused(bo, true)
+    expect settle("a", bo).body == runs[0].body
+    expect balances().0 == [(ann, 0, 600), (bo, 0, 500)]
+  })
+}
+
+test "a settlement needs a reference and a known customer" {
+  with_purchase(released_at_once, () => {
+    expect settle("", bo).status() == 400
+    expect admin().post("/customers/{bo}/settle", `{}`).status() == 400
+    expect settle("a", 4).status() == 404
+    expect settle("a", bo).status() == 201 and settle("a", 4).status() == 404
   })
 }
