@@ -46,6 +46,24 @@ test "whatever fails, a run is saved whole or not at all, and no cent is paid tw
   })
 }
 
+test "whatever fails, a settlement that's sent again pays its customer once, and nobody else" {
+  set_time_limit(5m)
+  with_server(() => {
+    set_plan()
+    _ = add_chain(["Ann", "Bo", "Cy"])
+    _ = buy("p1", 3)
+    helpers.skip_to("2028-01-01T00:00:00Z")
+    simulate(() => { _ = helpers.settle("a", 2) })
+    helpers.skip_to("2029-01-01T00:00:00Z")
+
+    payouts = helpers.payouts_of(helpers.settle("a", 2).int_at("id"))
+    expect payouts.map(payout => (payout.customer_id, payout.number, payout.cents)) == [(2, 1, 500)]
+    expect admin().get("/payout-runs").int_at("items.size") == 1
+    balances = admin().get("/balances")
+    expect balances.int_at("customers.items.size") == 1 and balances.int_at("owed_cents") == 300
+  })
+}
+
 // Each route that isn't the admin's alone, and who may call it.
 const routes: List<(Text, Text, Text)> = [
   ("GET", "/me", "ann"),

@@ -77,7 +77,14 @@ fn Sale.loss(self, customer: Int, refund_index: Int) -> Int {
 
 // A payout's id is its place in the model's list, counting from 1.
 data Payment { at: Moment, payout: Payout }
-data Run { reference: Text, minimum: Int, at: Moment, payouts: List<Payout> }
+
+data Run {
+  reference: Text,
+  minimum: Int,
+  at: Moment,
+  payouts: List<Payout>,
+  customer_id: Int? = none,
+}
 
 pub type Model {
   now: Moment = start_of(first_month) + 9h,
@@ -147,6 +154,30 @@ fn Model.run(self, reference: Str, minimum: Int) -> Run {
   Run { reference, minimum, at: max(@now, @last_run_at()), payouts }
 }
 
+// Returns a run that pays all that a customer has earned and not been paid, or none if some of
+// that can't be paid yet.
+fn Model.settlement(self, reference: Str, customer_id: Int) -> Run? {
+  at = max(@now, @last_run_at())
+  var cents = 0, number = 1
+  for sale in @sales {
+    if sale.at > at and sale.safe_at == sale.at { continue }
+    left = sale.left_after(customer_id, sale.refunds.size)
+    if left > 0 and sale.safe_at > @now { return none }
+    cents += left
+  }
+
+  for made in @payments.map(payment => payment.payout) {
+    if made.customer_id != customer_id { continue }
+    if is_returned_by(made, at) != is_returned_by(made, @now) { return none }
+    if not is_returned_by(made, at) { cents -= made.cents }
+    number += 1
+  }
+
+  if cents <= 0 or @paused.has(customer_id) { return none }
+  payout = Payout { id: @payments.size + 1, customer_id, number, cents, returned_at: none }
+  Run { reference, minimum: 1, at, payouts: [payout], customer_id }
+}
+
 fn Model.refund_date(self, sale: Sale) -> Moment {
   at = max(@now, sale.at)
   if @last_run_at() > at and @last_run_at() >= sale.safe_at { @last_run_at() + 1us } else { at }
@@ -173,6 +204,7 @@ pub type Action =
   | set_active(Customer, Bool)
   | set_plan(PlanIndex)
   | pay_out(Minimum)
+  | settle(Customer)
   | send_back(u8)
   | set_paused(Customer, Bool)
   | wait(Days)
@@ -182,7 +214,12 @@ pub type Action =
 
 data Receipt is Json { pool_cents: Int, refund_period_ends_at: Moment, rewards: List<Award> }
 
-data RunReceipt is Json { posted_at: Moment, payout_count: Int, total_cents: Int }
+data RunReceipt is Json {
+  posted_at: Moment,
+  payout_count: Int,
+  total_cents: Int,
+  customer_id: Int?,
+}
 
 pub type Answer =
   | done
@@ -194,7 +231,12 @@ pub type Answer =
 
 fn Run.answer(self) -> Answer {
   total_cents = @payouts.sum(payout => payout.cents)
-  :paid(RunReceipt { posted_at: @at, payout_count: @payouts.size, total_cents })
+  :paid(RunReceipt {
+    posted_at: @at,
+    payout_count: @payouts.size,
+    total_cents,
+    customer_id: @customer_id,
+  })
 }
 
 fn Sale.answer(self) -> Answer {
@@ -204,6 +246,12 @@ fn Sale.answer(self) -> Answer {
 fn Model.pick(self, which: u8) -> Int { Int(which) % @sales.size }
 fn Model.pick_payout_id(self, which: u8) -> Int { Int(which) % max(@payments.size, 1) + 1 }
 fn Sale.part(self, tenths: Tenths) -> Int { (@cents * tenths).ceil_div(10) }
+
+fn Model.record(edit self, run: Run) -> Answer {
+  @payments.append(run.payouts.map(payout => Payment { at: run.at, payout }))
+  @runs.push(run)
+  run.answer()
+}
 
 // Takes an action in the model alone.
 pub fn Model.apply(edit self, reference: Str, action: Action) -> Answer {
@@ -236,12 +284,8 @@ pub fn Model.apply(edit self, reference: Str, action: Action) -> Answer {
       if is_active { _ = @inactive.swap_remove(customer) } else { @inactive.add(customer) }
     }
     :set_plan(index) => @terms = plans[index]
-    :pay_out(minimum) => {
-      run = @run(reference, minimum)
-      @payments.append(run.payouts.map(payout => Payment { at: run.at, payout }))
-      @runs.push(run)
-      return run.answer()
-    }
+    :pay_out(minimum) => return @record(@run(reference, minimum))
+    :settle(customer) => return @record(@settlement(reference, customer) else return :refused)
     :send_back(which) => {
       if @payments.is_empty() { return :refused }
       (at, now) = (@pick_payout_id(which) - 1, @now)
@@ -286,6 +330,12 @@ pub fn Model.send(self, reference: Str, action: Action) -> Answer {
     :set_active(customer, is_active) => helpers.set_active(customer, is_active)
     :set_plan(index) => helpers.set_plan(plans[index])
     :pay_out(minimum) => return paid(helpers.pay_out(reference, minimum))
+    :settle(customer) => {
+      reply = helpers.settle(reference, customer)
+      if reply.status() == 201 { return paid(reply) }
+      expect reply.status() == 409 and reply.text_at("code") == "cannot_settle"
+      return :refused
+    }
     :send_back(which) => {
       reply = helpers.send_back(@pick_payout_id(which))
       return if reply.status() == 404 {
@@ -317,7 +367,8 @@ pub fn set_up() -> Model {
 // Sends each run again, and lists its payouts.
 fn Model.check_runs(self) {
   for at, run in @runs {
-    expect paid(helpers.pay_out(run.reference, run.minimum)) == run.answer()
+    again: Action = if run.customer_id is some(id) { :settle(id) } else { :pay_out(run.minimum) }
+    expect @send(run.reference, again) == run.answer()
     expect helpers.payouts_of(at + 1) == run.payouts.map(made => @payments[made.id - 1].payout)
   }
 }
@@ -569,6 +620,7 @@ fn compare(actions: [Action]) {
       }
     }
 
+    model.take_step("last settlement", :settle(3))
     model.take_step("last", :buy(5, 9999))
     model.take_step("last", :pay_out(1))
     model.check_runs()
@@ -678,5 +730,59 @@ test "the server agrees with a plain model when the clock is set back over a run
     :set_clock_back(2),
     :pay_out(1),
     :wait(5),
+  ])
+}
+
+test "the server agrees with a plain model over settlements" {
+  compare([
+    :settle(4),
+    :wait(5),
+    :buy(3, 1000),
+    :wait_for_release(0, 0),
+    :settle(2),
+    :settle(4),
+    :refund(1, 10),
+    :settle(2),
+    :refund(0, 3),
+    :settle(4),
+    :send_back(0),
+    :set_paused(4, true),
+    :settle(4),
+    :set_paused(4, false),
+    :set_active(4, false),
+    :wait(5),
+    :settle(4),
+    :set_plan(2),
+    :buy(3, 5000),
+    :settle(2),
+  ])
+}
+
+test "the server agrees with a plain model when the clock is set back before a settlement" {
+  compare([
+    :wait(32),
+    :settle(4),
+    :set_plan(2),
+    :buy(5, 1000),
+    :wait(5),
+    :send_back(0),
+    :buy(2, 1000),
+    :set_clock_back(2),
+    :settle(1),  // The last purchase comes after this settlement, and the return after the next.
+    :settle(4),
+    :buy(5, 1000),
+    :wait(2),
+    :settle(3),
+    :set_clock_back(1),
+    :settle(1),  // These two would be dated with the last, so they'd leave those cents behind.
+    :settle(4),
+    :settle(2),
+    :wait(1),
+    :settle(4),
+    :set_plan(0),
+    :wait(2),
+    :buy(2, 1000),
+    :set_clock_back(1),
+    :settle(1),
   ])
 }

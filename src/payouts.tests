@@ -391,3 +391,46 @@ test "a settlement needs a reference and a known customer" {
     expect settle("a", bo).status() == 201 and settle("a", 4).status() == 404
   })
 }
+
+test "a reference that's sent for two customers and a run at once goes to one of them" {
+  with_purchase(released_at_once, () => {
+    replies = simulate(only: [], () => tasks.map_index(3, at => {
+      if at == 0 { pay_out("a") } else { settle("a", at) }
+    }))
+
+    expect replies.map(reply => reply.status()).sorted() == [201, 409, 409]
+    expect replies.count(reply => reply.contains("reference_used")) == 2
+  })
+}
+
+test "a settlement waits for a refund that already has its date, and pays only what that leaves" {
+  cents = each(2500, 10_000)
+  with_purchase(released_at_once, () => {
+    (_, run) = overlap(
+      "select id from reward for update",
+      () => refund("r1", 1, cents),
+      () => {
+        set_clock(noon("03-02"))
+        settle("a", bo)
+      },
+    )
+
+    if cents == 2500 {
+      expect paid(run) == [(bo, 1, 375)] and balances().0 == [(ann, 0, 225)]
+    } else {
+      expect_cannot_settle(run, "nothing to pay")
+      expect test_db.rows("select id from payout_run").is_empty()
+    }
+  })
+}
+
+test "a refused settlement doesn't move the date of a later refund or run" {
+  with_purchase(released_at_once, () => {
+    set_clock(noon("12-01"))
+    expect_cannot_settle(settle("a", cy), "nothing to pay")
+    set_clock(noon("03-02"))
+    for reply in [refund("r1", 1, 2500), pay_out("a")] {
+      expect moment(reply.text_at("posted_at")) == noon("03-02")
+    }
+  })
+}

@@ -89,6 +89,18 @@ test "a run races a refund, and a return that's sent twice" {
   race([:pay_out(1), :send_back(0), :refund(0, 4), :send_back(0)], [release, :pay_out(1)])
 }
 
+test "settlements race each other and a run" {
+  race([:settle(4), :pay_out(1), :settle(4)], [release])
+}
+
+test "a settlement races a refund and a purchase that's held" {
+  race([:settle(4), :refund(0, 4), purchase], [release])
+}
+
+test "a settlement races a pause and a return" {
+  race([:settle(4), :set_paused(4, true), :send_back(0)], [release, :settle(4)])
+}
+
 // Sends Ed's purchase, and takes the other actions after it has read the plan and the chain, but
 // before it can be saved. A lock on Ed's row holds it there.
 fn interrupt(start: Model, others: [Action]) -> List<Answer> {
