@@ -290,5 +290,11 @@ pub Migrations is db.Schema {
     db_rules.on_delete("payout_is_kept", "payout", "false"),
     // Only a settlement has one. With a foreign key, a change of token could wait for a run.
     db.step("add_run_customer", "alter table payout_run add customer_id bigint"),
+    db_rules.on_update(
+      "run_keeps_customer",
+      "payout_run",
+      "new.customer_id is not distinct from old.customer_id",
+    ),
+    payout_rules.check_settlement_payee,
   ]
 }

@@ -95,12 +95,12 @@ test "what has been saved can't be deleted" {
   })
 }
 
-// Adds a run, and has it pay a customer.
-fn payout_of(customer_id: Int, cents: Int) -> Sql {
+// Adds a run, or a settlement of the customer `settles`, and has it pay a customer.
+fn payout_of(customer_id: Int, cents: Int, settles: Int? = none) -> Sql {
   """
     with run as (
-      insert into payout_run (reference, minimum_cents, posted_at)
-      values ('direct ' || (select count(*) from payout_run), 1, now()) returning *)
+      insert into payout_run (reference, minimum_cents, posted_at, customer_id)
+      values ('direct ' || (select count(*) from payout_run), 1, now(), {settles}) returning *)
     insert into payout (run_id, paid_at, customer_id, number, cents)
     select id, posted_at, {customer_id}, id, {cents} from run
     """
@@ -117,6 +117,17 @@ test "the database refuses a payout that's held, refunded or already paid" {
     expect_refused("payout_was_owed", payout_of(2, 1))
     send("update payout set returned_at = now()")
     send(payout_of(2, 250))
+  })
+}
+
+test "the database refuses a settlement that pays someone else, or changes its customer" {
+  with_refunded_purchase(() => {
+    helpers.skip_to("2027-04-01T00:00:00Z")
+    expect_refused("settlement_pays_its_customer", payout_of(1, 150, settles: 2))
+    send(payout_of(1, 150, settles: 1))
+    id = helpers.settle("a", 2).int_at("id")
+    expect_refused("run_keeps_customer", "update payout_run set customer_id = 1 where id = {id}")
+    expect_refused("run_keeps_customer", "update payout_run set customer_id = null where id = {id}")
   })
 }
 
@@ -165,5 +176,19 @@ test "the first release's rewards get their numbers, new ones follow on, and all
     ) == [[some("2:1 1:1 2:2 1:2 1:3")]]
     expect_refused("reward_keeps_level", "update reward set level = 9")  // The rules are on again.
     expect helpers.pay_out("a").int_at("total_cents") == 4 + 500
+  })
+}
+
+test "a run from before there were settlements is an ordinary one" {
+  before_settlements = database.Migrations.steps[..43]
+  inserts: List<Sql> = [
+    "insert into customer (name) values ('Ann')",
+    "insert into payout_run (reference, minimum_cents, posted_at) values ('old', 1, now())",
+  ]
+
+  test_db.run(main.main, before_settlements, inserts: inserts, () => {
+    run = helpers.pay_out("old")
+    expect run.int_at("id") == 1 and not run.contains("customer_id")
+    expect helpers.settle("old", 1).text_at("code") == "reference_used"
   })
 }

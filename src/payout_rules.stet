@@ -95,3 +95,23 @@ pub const check_new_payouts = db.step(
       for each statement execute function check_new_payouts()
     """,
 )
+
+pub const check_settlement_payee = db.step(
+  "check_settlement_payee",
+  """
+    -- The payouts are grouped so that a large run is looked up once.
+    create function check_settlement_payee() returns trigger language plpgsql as $$
+    begin
+      perform check_rule('settlement_pays_its_customer', not exists (
+        select 1 from (
+          select run_id, min(customer_id) as lowest, max(customer_id) as highest
+          from added group by run_id) payees
+        join payout_run on id = payees.run_id
+        where customer_id <> payees.lowest or customer_id <> payees.highest));
+      return null;
+    end $$;
+
+    create trigger check_settlement_payee after insert on payout referencing new table as added
+      for each statement execute function check_settlement_payee()
+    """,
+)
