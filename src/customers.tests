@@ -31,6 +31,7 @@ test "billing staff pause a customer's payouts, and lift the pause" {
     paused = bea.put(path, `{"payouts_paused":true}`)
     expect paused.json_at("payouts_paused") == "true" and paused.json_at("is_active") == "true"
     expect bea.get("/customers/1").body == paused.body
+    expect helpers.as_customer("Ann", 1).get("/me").body == paused.body
     expect bea.get("/customers/2").json_at("payouts_paused") == "false"
 
     expect bea.put(path, `{}`).status() == 400
