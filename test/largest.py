@@ -70,7 +70,7 @@ with running() as server:
     timed(200, "GET", f"/customers/1/statements/2020-01?after={statement['lines']['next']}")
     assert timed(200, "GET", "/reports/invitations")["items"][0]["lasting_cents"] == 100
     assert len(timed(200, "GET", "/customers")["items"]) == 200
-    timed(201, "POST", "/purchases", {"reference": "last", "buyer_id": 2, "amount_cents": 1000})
+    held = timed(201, "POST", "/purchases", {"reference": "last", "buyer_id": 2, "amount_cents": 1000})
 
     # The nearest active customers are now at the far end of the chain.
     sql("update customer set is_active = false where id > 200")
@@ -88,3 +88,9 @@ with running() as server:
     run = timed(201, "POST", "/payout-runs", {"reference": name, "minimum_cents": owed})
     assert (run["payout_count"], run["total_cents"]) == (1, owed)
     assert timed(200, "POST", "/payouts/1/return")["cents"] == owed
+
+    # Customer 1 can be settled once the only reward that's held for them has been reversed.
+    settlement = {"reference": "\U0001F44B" * 200}
+    assert "held" in timed(409, "POST", "/customers/1/settle", settlement)["error"]
+    timed(201, "POST", f"/purchases/{held['id']}/refunds", {"reference": "r3", "amount_cents": 1000})
+    assert timed(201, "POST", "/customers/1/settle", settlement)["total_cents"] == owed

@@ -78,6 +78,16 @@ def pay_and_return(n):
         servers[1 - n % 2].call("POST", f"/payouts/{payout['id']}/return")
 
 
+def settle(n):
+    """Sends a settlement to both servers. The runs may have left it nothing to pay."""
+    request = ("POST", f"/customers/{n % TRADERS + 1}/settle", {"reference": f"settle{n}"})
+    status, reply = servers[n % 2].send(*request)
+    if status == 201:
+        assert servers[1 - n % 2].call(*request) == reply
+    else:
+        assert (status, reply["code"]) == (409, "cannot_settle"), reply
+
+
 def check_statements(customer, months):
     signs = {"awarded": 0, "released": 1, "paid": -1, "payout_returned": 1, "reversed_after_release": -1}
     owed, numbers = 10_000, []
@@ -111,6 +121,10 @@ with running(0) as first, running(1) as second:
             select id, buyer_id - {EARNERS}, 1, 10000, posted_at, posted_at from purchase""")
     assert timed("GET", "/balances")["owed_cents"] == EARNERS * 10_000
 
+    settled = timed("POST", f"/customers/{EARNERS}/settle", {"reference": "one"})
+    assert (settled["payout_count"], settled["total_cents"]) == (1, 10_000)
+    first.call("POST", "/payouts/1/return")
+
     with meanwhile(*[trade] * 16, edit_a_payee, read_balances):
         time.sleep(0.5)
         run = timed("POST", "/payout-runs", {"reference": "large", "minimum_cents": 1})
@@ -119,7 +133,7 @@ with running(0) as first, running(1) as second:
     assert all(payout["cents"] == 10_000 for payout in payouts[TRADERS:])
     assert (run["payout_count"], run["total_cents"]) == (EARNERS, sum(payout["cents"] for payout in payouts))
 
-    with meanwhile(*[trade] * 8, *[pay_and_return] * 3):
+    with meanwhile(*[trade] * 8, *[pay_and_return] * 3, *[settle] * 2):
         time.sleep(5)
 
     # A last purchase clears any debt, so one more run settles everything.
