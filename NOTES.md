@@ -56,7 +56,7 @@
 - It's refused while the customer is paused, has any cent held, or is owed nothing or less. A held reward that's been reversed in full doesn't count.
 - Sending it again gives the same run, even if the customer has since been paused, earned more or had the payout returned. An unknown customer gets 404, even with a used reference.
 - It doesn't close the account. A later reward, refund or return puts the customer back in the balances.
-- If the clock is set back, a return or a release that's now in the future counts as held. But a return, or a reward with no refund period, that's dated after the settlement just comes after it. The balances show a settlement once the clock reaches its date.
+- A return or a release that's later than the settlement's start, through an overlap or a clock that was set back, counts as held. But a return, or a reward with no refund period, that's also later than the settlement's `posted_at` just comes after it. The balances may list a settled customer until the clock reaches the dates of the settlement and the refunds that it deducted.
 
 ### Known limits
 - A statement shows each reward's time, level and cents. So someone who invited one person can tell who bought, and someone who knows the rates can estimate the price.

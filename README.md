@@ -45,7 +45,8 @@ Send a token as `Authorization: Bearer …`. The admin can also do all that bill
 | `POST /purchases/:id/refunds` | billing | `reference` and `amount_cents`. Gives the reversals |
 | `GET /purchases/:id`, `GET /purchases/:id/refunds` | billing | |
 | `POST /payout-runs` | billing | `reference` and `minimum_cents`. Pays everyone who is owed at least that, and gives the `payout_count` and `total_cents` |
-| `GET /payout-runs` | billing | Newest first |
+| `POST /customers/:id/settle` | billing | `reference`. Clears that customer's account with one payout, however small, and gives a run with their `customer_id`. It's 409 `cannot_settle` if they're paused, have rewards that are still held, or aren't owed anything |
+| `GET /payout-runs` | billing | Runs and settlements, newest first |
 | `GET /payout-runs/:id/payouts` | billing | What the bank should send, in order of customer |
 | `POST /payouts/:id/return` | billing | Records that the bank sent it back, so that it's owed again |
 | `GET /balances` | billing | The `customers` who have something held or owed, or a debt, and the totals of all three |
@@ -63,7 +64,7 @@ Send a token as `Authorization: Bearer …`. The admin can also do all that bill
 | `monthly_cap_cents` | The most that one customer earns in a month |
 | `refund_days` | How long rewards are held |
 
-A `reference` is the billing system's own id. Sending one again gives the same purchase, refund or run, or 409 if the details differ. A run goes by its reference alone. To retry another write safely, send an `idempotency-key` header. A list, or a statement's lines, comes in pages of up to 200: pass its `next` as `?after=`. An error is `{"error": "…"}`, often with a `code` or a `field`.
+A `reference` is the billing system's own id. Sending one again gives the same purchase, refund or run, or 409 if the details differ. Runs and settlements share their references, and go by those alone. To retry another write safely, send an `idempotency-key` header. A list, or a statement's lines, comes in pages of up to 200: pass its `next` as `?after=`. An error is `{"error": "…"}`, often with a `code` or a `field`.
 
 ## What's proved, checked and tested
 The numbers are those of the rules in NOTES.md.
@@ -76,7 +77,7 @@ These hold for every input to a function on plain values. No proof covers the SQ
 - The original invitation is the top link of the chain that was read.
 - Given the sums of each kind of line, a statement's totals and balances are right, and no cent appears or vanishes between its opening and its closing. What it shows as owed is the released balance, less the payouts, plus the returns. Finding the lines, summing them, and that no other balance is below zero are only tested.
 
-The first three are in src/rewards.stet, which is also proved not to overflow. A run and the balances are worked out in SQL, so nothing about them is proved.
+The first three are in src/rewards.stet, which is also proved not to overflow. Runs, settlements and the balances are worked out in SQL, so nothing about them is proved.
 
 ### Checked by the database
 It refuses these at run time, whichever program writes (src/database.stet, src/award_rules.stet and src/payout_rules.stet):
@@ -87,6 +88,7 @@ It refuses these at run time, whichever program writes (src/database.stet, src/a
 - A backdated purchase, a refund period that isn't the plan's, or a reward with another release time (5).
 - A reference that's used twice (6).
 - A payout of more than its customer was owed at its time, or a second payout with the same number (9).
+- A settlement that pays anyone but its customer (10).
 - Any change to a saved plan, purchase, reward, refund, reversal, run or payout, apart from the running totals of refunds, a run's true count and total, and one return of each payout. Deleting one of those, or a customer.
 
 It also makes runs take turns, and dates a refund after any run that it was too late for (9).
@@ -94,16 +96,17 @@ It also makes runs take turns, and dates a refund after any run that it was too 
 Where that stops:
 - The checks against the plan, the chain and the cap are made as a row is added, so rows from before those checks existed weren't put through them.
 - It doesn't notice a reward that's too small or left out, a wrong original invitation, a refund's date, or which refund a reversal is listed under. A refund that another program dates before its purchase makes the statements in between show a negative balance.
-- It doesn't notice a payout that's too small, left out, under its run's minimum or to a paused customer, or one that another program adds to an earlier run.
+- It doesn't notice a payout that's too small, left out, under its run's minimum or to a paused customer, or one that another program adds to an earlier run. Nor does it notice a settlement that leaves something in the account.
 - The checks catch mistakes, and not a writer who sets out to get round them. One can pass the cap, for example, by marking rewards as reversed for part of a transaction.
 - Another program has to add rewards in a serializable transaction. The tables' owner can switch the checks off, as loading past purchases requires.
 
 ### Only tested
-- **Exact answers.** Random histories are compared with a plain model: each purchase's rewards and levels, each refund's reversals, each run's payouts, the balances, every month's whole statement, and the report's columns, order and dates. The clock is set back in some of them.
+- **Exact answers.** Random histories are compared with a plain model: each purchase's rewards and levels, each refund's reversals, each run's payouts, each settlement or its refusal, the balances, every month's whole statement, and the report's columns, order and dates. The clock is set back in some of them.
 - **When a reward shows as released (5).** Statements, refunds and the report are tried at the very moment, and a microsecond before it. So are the ends of months and days.
 - **That no statement shows a payout of more than was owed (9).** The statements of those histories are read down line by line. Refunds are also stopped partway while a run overtakes them, and the other way round.
+- **That a settlement clears its account (10).** It's tried with one cent still held, a microsecond before the release and at it, and while a refund is stopped partway.
 - **Who may call what, and what a customer can learn (7).** Customers with equal rewards and payouts get the same statements, cursors included, whoever bought, for how much, and whichever runs paid them. No route's reply to a customer changes with a purchase and a run that were only for someone else.
 - **That an ended token stops working (8).** Each role tries each of its routes while its token is replaced or revoked.
-- **Races, crashes and retries (6).** Purchases race each other, refunds, and changes of referrer, activity and plan. Runs race each other, purchases, refunds, returns and pauses. A sample of the possible timings and faults is tried.
+- **Races, crashes and retries (6, 11).** Purchases race each other, refunds, and changes of referrer, activity and plan. Runs and settlements race each other, purchases, refunds, returns and pauses. A sample of the possible timings and faults is tried.
 
-The scripts in test/, which need Python, psql and curl, race two real copies of the server, and try a chain of 100,000 customers, a month of 50,000 rewards, and a run that pays 50,000 customers while purchases and refunds are being posted.
+The scripts in test/, which need Python, psql and curl, race two real copies of the server, and try a chain of 100,000 customers, a month of 50,000 rewards, and a run that pays 50,000 customers while purchases and refunds are being posted. They also settle accounts under load, and one with 50,000 rewards.
