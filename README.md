@@ -70,14 +70,17 @@ A `reference` is the billing system's own id. Sending one again gives the same p
 The numbers are those of the rules in NOTES.md.
 
 ### Proved
-These hold for every input to a function on plain values. No proof covers the SQL, or the handlers that give these functions their inputs and save their answers.
-- A pool is the plan's part of the price, up to its limit. Each level gets its share, rounded down and cut to the room under the cap, and the rewards never add up to more than the pool (1).
-- The levels go to the nearest active customers of the chain that was read, in order. No reward takes a customer past the cap, given what they were found to have earned that month (4).
+The proofs cover the calculations below. They don't cover reading the plan, the chain, a month's earnings, earlier refunds or a statement's lines from the database, or saving the results. So each numbered rule is proved only in part, and the next two sections cover the rest.
+- A pool is the plan's part of the price, rounded down, up to its limit. The rewards for a purchase never add up to more than its pool (1).
+- The levels go to the nearest active customers above the buyer, in order (4).
+- Each level gets its share of the pool, rounded down, or what's left under that customer's monthly cap if that's less (4).
 - However a refund is split up, a reward loses the refunded part of itself, rounded up to a cent. It never loses more than was awarded, and a full refund takes it all (2).
-- The original invitation is the top link of the chain that was read.
-- Given the sums of each kind of line, a statement's totals and balances are right, and no cent appears or vanishes between its opening and its closing. What it shows as owed is the released balance, less the payouts, plus the returns. Finding the lines, summing them, and that no other balance is below zero are only tested.
+- A purchase's original invitation is the top link of the buyer's chain.
+- No cent appears or vanishes between a statement's opening and closing balances. What it shows as owed is the released balance, less the payouts, plus the returns. These figures and the month's totals are worked out from the sum of each kind of line, and those sums are only tested.
 
-The first three are in src/rewards.stet, which is also proved not to overflow. Runs, settlements and the balances are worked out in SQL, so nothing about them is proved.
+Working out a pool, a reward or a reversal is also proved never to overflow (src/rewards.stet).
+
+Nothing is proved about payout runs, settlements, `GET /balances` or the report's figures, which are worked out in SQL.
 
 ### Checked by the database
 It refuses these at run time, whichever program writes (src/database.stet, src/award_rules.stet and src/payout_rules.stet):
