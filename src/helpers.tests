@@ -174,3 +174,49 @@ pub fn lines(statement: Reply) -> List<Text> {
 pub fn as_customer(name: Str, id: Int) -> TestClient {
   with_token(name, admin().post("/customers/{id}/token", "").text_at("token"))
 }
+
+// ## Scenes about paying out
+
+pub const ann = 1
+pub const bo = 2
+pub const cy = 3
+
+// Takes a month and a day of 2027, such as "03-31".
+pub fn noon(day: Str) -> Moment { moment("2027-{day}T12:00:00Z") }
+
+// Ann invited Bo, who invited Cy. His purchase on 1 March awards Bo 500 and Ann 300.
+pub fn with_purchase(terms: Terms, scene: fn()) {
+  with_stopped_clock(() => {
+    set_plan(terms)
+    _ = add_chain(["Ann", "Bo", "Cy"])
+    set_clock(noon("03-01"))
+    expect shares(buy("p1", cy)) == [(bo, 500), (ann, 300)]
+    scene()
+  })
+}
+
+pub const released_at_once = Terms { ..usual_terms, refund_days: 0 }
+
+// Returns the customer, the number and the cents of each of a run's payouts.
+pub fn paid(run: Reply) -> List<(Int, Int, Int)> {
+  expect run.status() == 201
+  payouts = payouts_of(run.int_at("id"))
+  expect run.int_at("payout_count") == payouts.size
+  expect run.int_at("total_cents") == payouts.sum(payout => payout.cents)
+  payouts.map(payout => (payout.customer_id, payout.number, payout.cents))
+}
+
+// Returns each listed customer with what's held and owed, and then the three totals.
+pub fn balances() -> (List<(Int, Int, Int)>, [Int; 3]) {
+  reply = admin().get("/balances")
+  listed = List.filled_by(reply.int_at("customers.items.size"), at => {
+    item = "customers.items.{at}"
+    (
+      reply.int_at("{item}.customer_id"),
+      reply.int_at("{item}.held_cents"),
+      reply.int_at("{item}.owed_cents"),
+    )
+  })
+
+  (listed, [reply.int_at("held_cents"), reply.int_at("owed_cents"), reply.int_at("debt_cents")])
+}

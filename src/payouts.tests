@@ -3,42 +3,13 @@ import tasks
 import server/scenarios { Reply }
 import server/test_db
 import ./helpers {
-  add_chain, admin, buy, lines, moment, pay_out, refund, send_back, set_clock, set_plan, settle,
-  shares, usual_terms, with_stopped_clock,
+  admin, ann, balances, bo, buy, cy, lines, moment, noon, paid, pay_out, refund, released_at_once,
+  send_back, set_clock, settle, shares, usual_terms, with_purchase,
 }
 import ./rewards { Terms }
 
 with scenarios
 with Keys, KeyChecks = helpers.fake_keys()
-
-const ann = 1
-const bo = 2
-const cy = 3
-
-// Takes a month and a day of 2027, such as "03-31".
-fn noon(day: Str) -> Moment { moment("2027-{day}T12:00:00Z") }
-
-// Ann invited Bo, who invited Cy. His purchase on 1 March awards Bo 500 and Ann 300.
-fn with_purchase(terms: Terms, scene: fn()) {
-  with_stopped_clock(() => {
-    set_plan(terms)
-    _ = add_chain(["Ann", "Bo", "Cy"])
-    set_clock(noon("03-01"))
-    expect shares(buy("p1", cy)) == [(bo, 500), (ann, 300)]
-    scene()
-  })
-}
-
-const released_at_once = Terms { ..usual_terms, refund_days: 0 }
-
-// Returns the customer, the number and the cents of each of a run's payouts.
-fn paid(run: Reply) -> List<(Int, Int, Int)> {
-  expect run.status() == 201
-  payouts = helpers.payouts_of(run.int_at("id"))
-  expect run.int_at("payout_count") == payouts.size
-  expect run.int_at("total_cents") == payouts.sum(payout => payout.cents)
-  payouts.map(payout => (payout.customer_id, payout.number, payout.cents))
-}
 
 fn statement(customer: Int, month: Str) -> Reply {
   admin().get("/customers/{customer}/statements/2027-{month}")
@@ -61,21 +32,6 @@ test "a run pays what's been released to those who are owed its minimum, once" {
     expect refused.status() == 409 and refused.text_at("code") == "reference_used"
     expect paid(pay_out("c", 301)).is_empty() and paid(pay_out("d")) == [(ann, 1, 300)]
   })
-}
-
-// Returns each listed customer with what's held and owed, and then the three totals.
-fn balances() -> (List<(Int, Int, Int)>, [Int; 3]) {
-  reply = admin().get("/balances")
-  listed = List.filled_by(reply.int_at("customers.items.size"), at => {
-    item = "customers.items.{at}"
-    (
-      reply.int_at("{item}.customer_id"),
-      reply.int_at("{item}.held_cents"),
-      reply.int_at("{item}.owed_cents"),
-    )
-  })
-
-  (listed, [reply.int_at("held_cents"), reply.int_at("owed_cents"), reply.int_at("debt_cents")])
 }
 
 test "the books follow a spring of payouts, a late refund, a return and a pause" {

@@ -1,0 +1,137 @@
+// These add payouts as another program could, while the server goes on with its own work.
+import keys { KeyChecks }
+import sql
+import tasks
+import server/db { Tx }
+import server/row
+import server/scenarios
+import server/test_db
+import ./helpers {
+  admin, ann, balances, bo, cy, lines, noon, paid, pay_out, refund, released_at_once, send_back,
+  set_clock, settle, with_purchase,
+}
+
+with scenarios
+with Keys, KeyChecks = helpers.fake_keys()
+
+// A scene can't begin a transaction at repeatable read, so test/other_program.py tries that.
+type Level = serializable | read_committed
+
+// By default, it's all that Bo is owed, in a new run.
+data Payout {
+  customer_id: Int = bo,
+  number: Int = 1,
+  cents: Int = 500,
+  is_returned: Bool = false,
+  run_id: Int? = none,
+}
+
+// `public.now()` is the scene's stopped clock.
+fn add(edit tx: Tx, payout: Payout) {
+  run_id = payout.run_id else row.required(tx.execute_one<Int>("""
+    insert into payout_run (reference, minimum_cents, posted_at)
+    values ('other ' || (select count(*) from payout_run), 1, public.now()) returning id
+    """))
+  _ = tx.execute_and_count("""
+    insert into payout (run_id, paid_at, customer_id, number, cents, returned_at)
+    select id, posted_at, {payout.customer_id}, {payout.number}, {payout.cents},
+      case when {payout.is_returned} then posted_at end
+    from payout_run where id = {run_id}
+    """)
+}
+
+// Adds a payout after `meanwhile`, which a serializable transaction has begun too early to see.
+// Returns false if one of the database's rules refuses it.
+fn is_accepted_after(level: Level, payout: Payout, meanwhile: fn()) -> Bool {
+  with db.Pool = db.new_pool(), db.Db = test_db.of_scene() {
+    match level {
+      :serializable => db.transaction_no_retry(tx => {
+        _ = tx.one<Int>("select count(*) from reward")
+        meanwhile()
+        add(edit tx, payout)
+      })
+      :read_committed => {
+        meanwhile()
+        db.read_committed(tx => add(edit tx, payout))
+      }
+    } catch e {
+      expect e.code == "23R01"
+      return false
+    }
+  }
+
+  true
+}
+
+fn is_accepted(level: Level, payout: Payout) -> Bool {
+  is_accepted_after(level, payout, () => {})
+}
+
+test "another program can't pay what the server has settled since it began" {
+  level = each(Level.all)
+  with_purchase(released_at_once, () => {
+    expect not is_accepted_after(level, Payout { number: 2 }, () => {
+      expect paid(settle("bo-last", bo)) == [(bo, 1, 500)]
+    })
+
+    statement = admin().get("/customers/{bo}/statements/2027-03")
+    expect lines(statement) == ["awarded 500", "released 500", "paid 500"]
+    expect statement.int_at("closing.owed_cents") == 0
+  })
+}
+
+test "another program can't pay what was refunded before a run since it began" {
+  level = each(Level.all)
+  with_purchase(released_at_once, () => {
+    expect not is_accepted_after(level, Payout {}, () => {
+      expect refund("r1", 1, 10_000).status() == 201
+      set_clock(noon("03-02"))
+      expect paid(pay_out("a")).is_empty()
+    })
+
+    expect balances().0.is_empty()
+  })
+}
+
+test "a payout that's returned as it's paid has to be owed, and can then be paid again at once" {
+  with_purchase(released_at_once, () => {
+    for level in Level.all {
+      unearned = Payout { customer_id: cy, cents: 1_000_000, is_returned: true }
+      expect not is_accepted(level, unearned)
+    }
+
+    expect is_accepted(:read_committed, Payout {})
+    run_id = admin().get("/payout-runs").int_at("items.0.id")
+    expect send_back(helpers.payouts_of(run_id)[0].id).status() == 200
+    expect paid(pay_out("a", 400)) == [(bo, 2, 500)] and balances().0 == [(ann, 0, 300)]
+  })
+}
+
+test "a payout that's added to an earlier run can't take what a later one has paid" {
+  with_purchase(released_at_once, () => {
+    expect paid(pay_out("a", 1000)).is_empty() and refund("r1", 1, 5000).status() == 201
+    set_clock(noon("03-02"))
+    expect paid(settle("b", bo)) == [(bo, 1, 250)]
+    expect not is_accepted(:read_committed, Payout { number: 2, cents: 250, run_id: 1 })
+  })
+}
+
+test "two programs can't pay the same cents at once, in two earlier runs" {
+  with_purchase(released_at_once, () => {
+    _ = (pay_out("a", 1000), pay_out("b", 1000))
+    first: Sql = """
+      insert into payout (run_id, paid_at, customer_id, number, cents)
+      values (1, public.now(), {bo}, 1, 500)
+      """
+
+    (_, is_second_accepted) = tasks.all(
+      () => helpers.hold_locks(first, 1s),
+      () => {
+        scenarios.wait(300ms)
+        is_accepted(:read_committed, Payout { number: 2, run_id: 2 })
+      },
+    )
+
+    expect not is_second_accepted
+  })
+}
