@@ -135,3 +135,87 @@ test "two programs can't pay the same cents at once, in two earlier runs" {
     expect not is_second_accepted
   })
 }
+
+// ## Any payout, at any point
+
+// The sums are in hundreds of cents of Bo's, so that they often meet. A u8 picks a row.
+type Hundreds = Int where 1 <= it <= 6
+type Number = Int where 1 <= it <= 9
+type Event = wait | buy(Hundreds) | refund(Hundreds) | empty_run | settle | send_back(u8)
+type Events = List<Event> where it.size <= 3
+
+data Attempt {
+  meanwhile: Events,
+  level: Level,
+  hundreds: Hundreds,
+  number: Number,
+  is_returned: Bool,
+  earlier_run: u8?,
+}
+
+type Attempts = List<Attempt> where it.size <= 8
+
+fn ids(query: Sql) -> List<Int> { test_db.rows(query).filter_map(found => found[0]?.to_int()) }
+
+fn pick(ids: [Int], which: u8?) -> Int? { ids.get(Int(try which) % max(ids.size, 1)) }
+
+// The server may refuse any of these.
+fn send(event: Event, reference: Str, payouts: [Int], edit now: Moment) {
+  match event {
+    :wait => {
+      now += 1h
+      set_clock(now)
+    }
+    :buy(hundreds) => _ = helpers.buy(reference, cy, hundreds * 2000)
+    :refund(hundreds) => _ = refund(reference, 1, hundreds * 2000)
+    :empty_run => _ = pay_out(reference, 1_000_000)
+    :settle => _ = settle(reference, bo)
+    :send_back(which) => _ = send_back(pick(payouts, which) else return)
+  }
+}
+
+// Reads down Bo's statement as he would, and returns what he's owed at the end.
+fn expect_never_overpaid() -> Int {
+  statement = admin().get("/customers/{bo}/statements/2027-03?limit=200")
+  var owed = 0
+  for at in 0..statement.int_at("lines.items.size") {
+    (kind, cents) =
+      (statement.text_at("lines.items.{at}.kind"), statement.int_at("lines.items.{at}.cents"))
+    if kind is "released" | "payout_returned" { owed += cents }
+    if kind is "paid" | "reversed_after_release" { owed -= cents }
+    expect kind != "paid" or owed >= 0
+  }
+
+  expect owed == statement.int_at("closing.owed_cents")
+  owed
+}
+
+test "whatever another program pays, no statement shows a payout of more than was owed" (
+  attempts: Attempts,
+) {
+  set_time_limit(5m)
+  with_purchase(released_at_once, () => {
+    var now = noon("03-01")
+    for at, attempt in attempts {
+      payout = Payout {
+        number: attempt.number * 1000 + at * 100,  // It's unused, and may be below an earlier one.
+        cents: attempt.hundreds * 100,
+        is_returned: attempt.is_returned,
+        run_id: pick(ids("select id from payout_run order by id"), attempt.earlier_run),
+      }
+
+      payouts = ids("select id from payout order by id")
+      _ = is_accepted_after(attempt.level, payout, () => {
+        for step, event in attempt.meanwhile { send(event, "{at}.{step}", payouts, edit now) }
+      })
+
+      _ = expect_never_overpaid()
+    }
+
+    // The database still accepts all that's owed, and not a cent more.
+    set_clock(now + 1h)
+    cents = max(expect_never_overpaid(), 0)
+    expect not is_accepted(:read_committed, Payout { number: 10_000, cents: cents + 1 })
+    expect cents == 0 or is_accepted(:read_committed, Payout { number: 10_000, cents })
+  })
+}
