@@ -90,26 +90,28 @@ It refuses these at run time, whichever program writes (src/database.stet, src/a
 - A reward to the buyer, to an inactive customer, or to anyone but the customer at that level of the chain. A reward above its level's share, past the monthly cap, or added after its purchase (4).
 - A backdated purchase, a refund period that isn't the plan's, or a reward with another release time (5).
 - A reference that's used twice (6).
-- A payout of more than its customer was owed at its time, or a second payout with the same number (9).
+- A payout of more than its customer was owed at its time, even if it's marked as returned, or one that's added to an earlier run and takes what a later run has paid. A second payout with the same number (9).
+- A payout from a transaction at any isolation level but **read committed** (9).
 - A settlement that pays anyone but its customer (10).
 - Any change to a saved plan, purchase, reward, refund, reversal, run or payout, apart from the running totals of refunds, a run's true count and total, and one return of each payout. Deleting one of those, or a customer.
 
-It also makes runs take turns, and dates a refund after any run that it was too late for (9).
+It also makes whoever adds a run or a payout take turns, and dates a refund after any run that it was too late for (9).
 
 Where that stops:
 - The checks against the plan, the chain and the cap are made as a row is added, so rows from before those checks existed weren't put through them.
 - It doesn't notice a reward that's too small or left out, a wrong original invitation, a refund's date, or which refund a reversal is listed under. A refund that another program dates before its purchase makes the statements in between show a negative balance.
 - It doesn't notice a payout that's too small, left out, under its run's minimum or to a paused customer, or one that another program adds to an earlier run. Nor does it notice a settlement that leaves something in the account.
 - The checks catch mistakes, and not a writer who sets out to get round them. One can pass the cap, for example, by marking rewards as reversed for part of a transaction.
-- Another program has to add rewards in a serializable transaction. The tables' owner can switch the checks off, as loading past purchases requires.
+- What was owed goes by dates, as in a statement. So if another program's run is dated no later than a refund, that counts as a late refund, and leaves a debt.
+- Another program has to add rewards in a serializable transaction, and payouts in one at read committed. The tables' owner can switch the checks off, as loading past purchases requires.
 
 ### Only tested
 - **Exact answers.** Random histories are compared with a plain model: each purchase's rewards and levels, each refund's reversals, each run's payouts, each settlement or its refusal, the balances, every month's whole statement, and the report's columns, order and dates. The clock is set back in some of them.
 - **When a reward shows as released (5).** Statements, refunds and the report are tried at the very moment, and a microsecond before it. So are the ends of months and days.
-- **That no statement shows a payout of more than was owed (9).** The statements of those histories are read down line by line. Refunds are also stopped partway while a run overtakes them, and the other way round.
+- **That no statement shows a payout of more than was owed (9).** The statements of those histories are read down line by line. Refunds are also stopped partway while a run overtakes them, and the other way round. Another program also adds random payouts among the server's writes.
 - **That a settlement clears its account (10).** It's tried with one cent still held, a microsecond before the release and at it, and while a refund is stopped partway.
 - **Who may call what, and what a customer can learn (7).** Customers with equal rewards and payouts get the same statements, cursors included, whoever bought, for how much, and whichever runs paid them. No route's reply to a customer changes with a purchase and a run that were only for someone else.
 - **That an ended token stops working (8).** Each role tries each of its routes while its token is replaced or revoked.
 - **Races, crashes and retries (6, 11).** Purchases race each other, refunds, and changes of referrer, activity and plan. Runs and settlements race each other, purchases, refunds, returns and pauses. A sample of the possible timings and faults is tried.
 
-The scripts in test/, which need Python, psql and curl, race two real copies of the server, and try a chain of 100,000 customers, a month of 50,000 rewards, and a run that pays 50,000 customers while purchases and refunds are being posted. They also settle accounts under load, and one with 50,000 rewards.
+The scripts in test/, which need Python, psql and curl, race two real copies of the server, and try a chain of 100,000 customers, a month of 50,000 rewards, and a run that pays 50,000 customers while purchases and refunds are being posted. They also settle accounts under load, and one with 50,000 rewards, and have psql try to pay twice at each isolation level.

@@ -296,5 +296,7 @@ pub Migrations is db.Schema {
       "new.customer_id is not distinct from old.customer_id",
     ),
     payout_rules.check_settlement_payee,
+    payout_rules.add_payouts_in_turn,
+    payout_rules.check_payouts_by_line,
   ]
 }

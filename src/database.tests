@@ -96,35 +96,39 @@ test "what has been saved can't be deleted" {
 }
 
 // Adds a run, or a settlement of the customer `settles`, and has it pay a customer.
-fn payout_of(customer_id: Int, cents: Int, settles: Int? = none) -> Sql {
-  """
+fn pay(customer_id: Int, cents: Int, settles: Int? = none) {
+  statement: Sql = """
     with run as (
       insert into payout_run (reference, minimum_cents, posted_at, customer_id)
       values ('direct ' || (select count(*) from payout_run), 1, now(), {settles}) returning *)
     insert into payout (run_id, paid_at, customer_id, number, cents)
     select id, posted_at, {customer_id}, id, {cents} from run
     """
+
+  with db.Pool = db.new_pool(), db.Db = test_db.of_scene() {
+    db.read_committed(tx => tx.execute(db.unchecked(statement)))
+  }
 }
 
 test "the database refuses a payout that's held, refunded or already paid" {
   with_refunded_purchase(() => {
-    expect_refused("payout_was_owed", payout_of(2, 1))
+    expect pay(2, 1) fails e and "{e}".contains("payout_was_owed")
     helpers.skip_to("2027-04-01T00:00:00Z")
-    expect_refused("payout_was_owed", payout_of(2, 251))
-    expect_refused("payout_was_owed", payout_of(3, 1))
-    expect_refused("payout_was_owed", payout_of(99, 1))
-    send(payout_of(2, 250))
-    expect_refused("payout_was_owed", payout_of(2, 1))
+    expect pay(2, 251) fails e and "{e}".contains("payout_was_owed")
+    expect pay(3, 1) fails e and "{e}".contains("payout_was_owed")
+    expect pay(99, 1) fails e and "{e}".contains("payout_was_owed")
+    pay(2, 250)
+    expect pay(2, 1) fails e and "{e}".contains("payout_was_owed")
     send("update payout set returned_at = now()")
-    send(payout_of(2, 250))
+    pay(2, 250)
   })
 }
 
 test "the database refuses a settlement that pays someone else, or changes its customer" {
   with_refunded_purchase(() => {
     helpers.skip_to("2027-04-01T00:00:00Z")
-    expect_refused("settlement_pays_its_customer", payout_of(1, 150, settles: 2))
-    send(payout_of(1, 150, settles: 1))
+    expect pay(1, 150, settles: 2) fails e and "{e}".contains("settlement_pays_its_customer")
+    pay(1, 150, settles: 1)
     id = helpers.settle("a", 2).int_at("id")
     expect_refused("run_keeps_customer", "update payout_run set customer_id = 1 where id = {id}")
     expect_refused("run_keeps_customer", "update payout_run set customer_id = null where id = {id}")

@@ -115,3 +115,48 @@ pub const check_settlement_payee = db.step(
       for each statement execute function check_settlement_payee()
     """,
 )
+
+// A check is only as good as what it sees. So whoever adds a payout takes a turn, even to add to a
+// finished run, and is at read committed, the one level that sees what was saved before that turn.
+pub const add_payouts_in_turn = db.step(
+  "add_payouts_in_turn",
+  """
+    create function add_payouts_in_turn() returns trigger language plpgsql as $$
+    begin
+      perform check_rule('payouts_are_read_committed',
+        current_setting('transaction_isolation') = 'read committed');
+      perform take_turn_to_pay();
+      return null;
+    end $$;
+
+    create trigger add_payouts_in_turn before insert on payout
+      for each statement execute function add_payouts_in_turn()
+    """,
+)
+
+// This replaces the function in `check_new_payouts`. A payout counts against a new one unless a
+// statement shows its return first, so a new one always counts against itself. One that's added to
+// an earlier run has to leave enough for the later runs, so it's charged their refunds too.
+pub const check_payouts_by_line = db.step(
+  "check_payouts_by_line",
+  """
+    -- A plan is kept from when the tables were small, so a scan in it would run for every payout.
+    create or replace function check_new_payouts() returns trigger language plpgsql
+    set enable_seqscan = off set jit = off as $$
+    declare
+      run_at timestamptz := latest_run_at();
+    begin
+      perform check_rule('payout_was_owed', not exists (
+        select 1 from added
+        where (
+          select sum(cents) from payout where customer_id = added.customer_id
+            and (returned_at is null or (returned_at, number) >= (added.paid_at, added.number)))
+        > (
+          select coalesce(sum(cents - case when reversed_cents = 0 then 0 else (
+            select coalesce(sum(cents), 0) from reversal where reward_id = reward.id
+              and (select posted_at from refund where id = refund_id) < run_at) end), 0)
+          from reward where customer_id = added.customer_id and releases_at <= added.paid_at)));
+      return null;
+    end $$
+    """,
+)

@@ -197,11 +197,13 @@ test "whatever another program pays, no statement shows a payout of more than wa
   with_purchase(released_at_once, () => {
     var now = noon("03-01")
     for at, attempt in attempts {
+      // A run has at most one payout for each customer.
+      runs = ids("select id from payout_run except select run_id from payout order by id")
       payout = Payout {
         number: attempt.number * 1000 + at * 100,  // It's unused, and may be below an earlier one.
         cents: attempt.hundreds * 100,
         is_returned: attempt.is_returned,
-        run_id: pick(ids("select id from payout_run order by id"), attempt.earlier_run),
+        run_id: pick(runs, attempt.earlier_run),
       }
 
       payouts = ids("select id from payout order by id")
