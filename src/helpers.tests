@@ -146,7 +146,9 @@ pub fn settle(reference: Str, customer_id: Int) -> Reply {
     .post("/customers/{customer_id}/settle", json.object().put("reference", reference).finish())
 }
 
-pub fn send_back(payout_id: Int) -> Reply { admin().post("/payouts/{payout_id}/return", "") }
+pub fn send_back(payout_id: Int, body: Str = "") -> Reply {
+  admin().post("/payouts/{payout_id}/return", body)
+}
 
 pub data Payout { id: Int, customer_id: Int, number: Int, cents: Int, returned_at: Moment? }
 pub Payout is Json

@@ -113,6 +113,35 @@ test "a returned payout is owed again, once, and its run stays as it was" {
   })
 }
 
+fn expect_wrong_payout(reply: Reply) {
+  expect reply.status() == 409 and reply.text_at("code") == "wrong_payout"
+}
+
+test "a return is refused if its body describes another payout, or can't be read" {
+  with_purchase(released_at_once, () => {
+    expect paid(pay_out("a")) == [(ann, 1, 300), (bo, 1, 500)]
+    to_bo = `{"customer_id": 2, "cents": 500}`
+    for body in [to_bo, `{"customer_id": 2}`, `{"customer_id": 1, "cents": 500}`] {
+      expect_wrong_payout(send_back(1, body))
+    }
+
+    for body in [`{"customer": 1}`, `{"cents": "300"}`, `{`, `{"cents": null}`, `null`, `[]`, " "] {
+      expect send_back(1, body).status() == 400
+    }
+
+    expect balances().0.is_empty()
+
+    returned = send_back(2, to_bo)
+    expect returned.status() == 200 and send_back(2, to_bo).body == returned.body
+    expect_wrong_payout(send_back(2, `{"cents": 499}`))
+    expect paid(pay_out("b")) == [(bo, 2, 500)]
+
+    expect send_back(1).status() == 200 and send_back(3, `{}`).status() == 200
+    expect send_back(99, `{"cents": 300}`).status() == 404
+    expect balances().0 == [(ann, 0, 300), (bo, 0, 500)]
+  })
+}
+
 test "a return isn't dated before its payout" {
   with_purchase(usual_terms, () => {
     set_clock(noon("04-05"))
