@@ -142,6 +142,37 @@ test "a return is refused if its body describes another payout, or can't be read
   })
 }
 
+fn all_payouts() -> List<helpers.Payout> { helpers.payouts_of(1) + helpers.payouts_of(2) }
+
+test "a return changes only the payout that both its path and its body describe" {
+  customer_id: Int? = each(none, ann, bo, cy)
+  cents: Int? = each(none, 300, 500, 0)
+  was_returned = each(false, true)
+  body = json.object().put("customer_id", customer_id).put("cents", cents).finish()
+  with_purchase(released_at_once, () => {
+    // Each payout shares its customer with one of the others, and its sum with another.
+    _ = (pay_out("a"), buy("p2", bo), helpers.move_under(bo, none), buy("p3", cy, 6000))
+    expect paid(pay_out("b")) == [(ann, 2, 500), (bo, 2, 300)]
+
+    for id in 1..=4 {
+      if was_returned { _ = send_back(id) }
+      var expected = all_payouts()
+      reply = send_back(id, body)
+
+      edit named = expected[id - 1]
+      if (customer_id else named.customer_id) == named.customer_id
+          and (cents else named.cents) == named.cents {
+        named.returned_at = noon("03-01")
+        expect json.decode<helpers.Payout>(reply.body) == named
+      } else {
+        expect_wrong_payout(reply)
+      }
+
+      expect all_payouts() == expected
+    }
+  })
+}
+
 test "a return isn't dated before its payout" {
   with_purchase(usual_terms, () => {
     set_clock(noon("04-05"))
