@@ -15,6 +15,7 @@
 9. No cent is paid twice, and no payout is more than its customer's statement shows that they were owed at that moment, however runs, refunds and returns overlap or are sent again, and whichever program writes the payout.
 10. A settlement clears its customer's account, and pays nobody else.
 11. Sending a settlement again pays nothing more.
+12. A return never changes a payout other than the one that its body describes.
 
 ## Other rules
 - There's one currency. An amount in a plan, a purchase or a refund is at most 100,000,000,000 cents, a refund period at most 3,650 days, and a name or a reference at most 200 characters.
@@ -44,7 +45,8 @@
 - A late refund can take what's owed below zero, and no other balance can be. Later releases clear that debt before anything more is paid. Nothing collects it or writes it off.
 - A run gives each customer who is owed at least its minimum one payout of all that they're owed, even if they're inactive. It passes over a paused customer, who still earns and is still owed.
 - Customers see that their payouts are paused, in `GET /me`.
-- A returned payout is owed again from that moment. Its run's count and total stay as they were.
+- A returned payout is owed again from that moment. Its run's count and total stay as they were. A return can't be undone.
+- A return's `customer_id` or `cents` can't be null, which gets 400. A body that can't be read gets 400 even if there's no such payout.
 - A payout doesn't lower a statement's `released_cents`. A payout's `number` counts that customer's own from 1.
 - Lines with the same time come in this order: awards, releases, payouts by number with each one's return after it, and reversals.
 - Runs take turns. Everything else goes on during a run, and a purchase, a return or a pause that overlaps one may count as coming after it, even if it's answered first. So after pausing a customer, check any run that was already at work.

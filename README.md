@@ -48,7 +48,7 @@ Send a token as `Authorization: Bearer …`. The admin can also do all that bill
 | `POST /customers/:id/settle` | billing | `reference`. Clears that customer's account with one payout, however small, and gives a run with their `customer_id`. It's 409 `cannot_settle` if they're paused, have rewards that are still held, or aren't owed anything |
 | `GET /payout-runs` | billing | Runs and settlements, newest first |
 | `GET /payout-runs/:id/payouts` | billing | What the bank should send, in order of customer |
-| `POST /payouts/:id/return` | billing | Records that the bank sent it back, so that it's owed again |
+| `POST /payouts/:id/return` | billing | Records that the bank sent it back, so that it's owed again. It takes the payout's `id`, and not the `number` in a statement. To be sure of it, send its `customer_id`, its `cents` or both. If either differs, it's 409 `wrong_payout` and nothing changes |
 | `GET /balances` | billing | The `customers` who have something held or owed, or a debt, and the totals of all three |
 | `POST /plans` | marketers | The terms below, for purchases from now on |
 | `GET /plans` | any staff | Newest first, so the first is in force |
@@ -110,6 +110,7 @@ Where that stops:
 - **When a reward shows as released (5).** Statements, refunds and the report are tried at the very moment, and a microsecond before it. So are the ends of months and days.
 - **That no statement shows a payout of more than was owed (9).** The statements of those histories are read down line by line. Refunds are also stopped partway while a run overtakes them, and the other way round. Another program also adds random payouts among the server's writes.
 - **That a settlement clears its account (10).** It's tried with one cent still held, a microsecond before the release and at it, and while a refund is stopped partway.
+- **That a return changes only the payout that it describes (12).** Each mix of a right, wrong or missing customer and sum is tried on payouts that share one or the other.
 - **Who may call what, and what a customer can learn (7).** Customers with equal rewards and payouts get the same statements, cursors included, whoever bought, for how much, and whichever runs paid them. No route's reply to a customer changes with a purchase and a run that were only for someone else.
 - **That an ended token stops working (8).** Each role tries each of its routes while its token is replaced or revoked.
 - **Races, crashes and retries (6, 11).** Purchases race each other, refunds, and changes of referrer, activity and plan. Runs and settlements race each other, purchases, refunds, returns and pauses. A sample of the possible timings and faults is tried.

@@ -44,14 +44,32 @@ fn list_payouts(billing: Billing, edit tx: Tx, id: Int, paging: Paging) -> Page<
   tx.page<Payout>(access.payouts(billing).where("run_id = {run.id}"), "customer_id", paging.page())
 }
 
-// Even if the clock has been set back, a statement mustn't show a return before its payout.
-fn return_payout(billing: Billing, edit tx: Tx, id: Int) -> Payout {
+// What the sender says of the payout that they mean. A null is refused, since it would check
+// nothing.
+data Description { customer_id: Int? = none, cents: Int? = none }
+Description is Json { null_is_none = false }
+
+fn return_payout(
+  billing: Billing,
+  edit tx: Tx,
+  id: Int,
+  body: http.Body,
+  sent: http.Later<Description>,
+) -> Payout {
+  meant = if body.bytes.is_empty() { Description {} } else { sent.read() }
   payouts = access.payouts(billing)
-  tx.execute("""
+  payout = error.found(tx.find<Payout>(payouts, id))
+  if (meant.customer_id is some(customer_id) and customer_id != payout.customer_id)
+      or (meant.cents is some(cents) and cents != payout.cents) {
+    fail error.conflict("that payout has another customer or amount", code: "wrong_payout")
+  }
+
+  // Even if the clock has been set back, a statement mustn't show a return before its payout.
+  returned = tx.execute_one<Payout>("""
     update {payouts} set returned_at = greatest(now(), paid_at)
-    where id = {id} and returned_at is null
+    where id = {id} and returned_at is null returning *
     """)
-  error.found(tx.find<Payout>(payouts, id))
+  returned else payout
 }
 
 data NewRun is Json { reference: Reference, minimum_cents: Minimum }

@@ -148,7 +148,7 @@ test "a return changes only the payout that both its path and its body describe"
   customer_id: Int? = each(none, ann, bo, cy)
   cents: Int? = each(none, 300, 500, 0)
   was_returned = each(false, true)
-  body = json.object().put("customer_id", customer_id).put("cents", cents).finish()
+  body = json.encode(Description { customer_id, cents })
   with_purchase(released_at_once, () => {
     // Each payout shares its customer with one of the others, and its sum with another.
     _ = (pay_out("a"), buy("p2", bo), helpers.move_under(bo, none), buy("p3", cy, 6000))
