@@ -3,6 +3,7 @@
 import json { Json }
 import keys { FakeKeys }
 import sql
+import tasks
 import time
 import server/db { Schema }
 import server/scenarios { Reply, TestClient, as_user }
@@ -221,4 +222,28 @@ pub fn balances() -> (List<(Int, Int, Int)>, [Int; 3]) {
   })
 
   (listed, [reply.int_at("held_cents"), reply.int_at("owed_cents"), reply.int_at("debt_cents")])
+}
+
+// Posts a run that pays nobody and is stopped partway for two seconds. Meanwhile it calls
+// `waiting`, and half a second later `others`, which has to end before the run does.
+pub fn during_a_run(waiting: concurrent fn() -> List<Reply>, others: concurrent fn()) -> List<Reply> {
+  (_, run, replies, _) = tasks.all(
+    () => hold_locks("lock table payout in share mode", 2s),
+    () => {
+      scenarios.wait(100ms)
+      pay_out("slow", 1_000_000)
+    },
+    () => {
+      scenarios.wait(300ms)
+      waiting()
+    },
+    () => {
+      scenarios.wait(800ms)
+      others()
+      expect test_db.rows("select id from payout_run where reference = 'slow'").is_empty()
+    },
+  )
+
+  expect paid(run).is_empty()
+  replies
 }

@@ -450,3 +450,28 @@ test "a refused settlement doesn't move the date of a later refund or run" {
     }
   })
 }
+
+// ## Waiting for a turn
+
+test "a run or a settlement whose token ends while it waits is refused, and keeps no reference" {
+  with_purchase(released_at_once, () => {
+    (bea, dee) = (helpers.hire("Bea", "billing"), helpers.hire("Dee", "billing"))
+    requests = [
+      bea.new_request("POST", "/customers/{bo}/settle", `{"reference":"bo-last"}`),
+      dee.new_request("POST", "/payout-runs", `{"reference":"small","minimum_cents":1}`),
+    ]
+
+    replies = helpers.during_a_run(
+      () => tasks.map_index(2, at => requests[at].send()),
+      () => {
+        expect admin().delete("/staff/1/token").status() == 204
+        expect admin().post("/staff/2/token", "").status() == 201
+      },
+    )
+
+    expect replies.map(reply => reply.status()) == [401, 401]
+    expect admin().get("/payout-runs").int_at("items.size") == 1
+    expect paid(settle("bo-last", bo)) == [(bo, 1, 500)]
+    expect paid(pay_out("small")) == [(ann, 1, 300)]
+  })
+}
