@@ -224,11 +224,21 @@ pub fn balances() -> (List<(Int, Int, Int)>, [Int; 3]) {
   (listed, [reply.int_at("held_cents"), reply.int_at("owed_cents"), reply.int_at("debt_cents")])
 }
 
-// Posts a run that pays nobody and is stopped partway for two seconds. Meanwhile it calls
-// `waiting`, and half a second later `others`, which has to end before the run does.
+// Stops a run at its last statement, when it has all of its locks, for as long as lock 1 is held.
+const stop_runs: List<Sql> = [
+  """
+    create function stop_run() returns trigger language plpgsql as $$
+    begin perform pg_advisory_xact_lock_shared(1); return new; end $$
+    """,
+  "create trigger stop_run before update on payout_run for each row execute function stop_run()",
+]
+
+// Posts a run that pays nobody and takes two seconds. Meanwhile it calls `waiting`, and half a
+// second later `others`, which has to end before the run does.
 pub fn during_a_run(waiting: concurrent fn() -> List<Reply>, others: concurrent fn()) -> List<Reply> {
+  for statement in stop_runs { hold_locks(statement, 0s) }
   (_, run, replies, _) = tasks.all(
-    () => hold_locks("lock table payout in share mode", 2s),
+    () => hold_locks("select pg_advisory_xact_lock(1)", 2s),
     () => {
       scenarios.wait(100ms)
       pay_out("slow", 1_000_000)

@@ -1,4 +1,5 @@
 // Tests of the whole server: what it does when things fail, and who can reach what.
+import json
 import keys { KeyChecks }
 import tasks
 import server/access_test { Customer }
@@ -64,30 +65,30 @@ test "whatever fails, a settlement that's sent again pays its customer once, and
   })
 }
 
-// Each route that isn't the admin's alone, and who may call it.
-const routes: List<(Text, Text, Text)> = [
-  ("GET", "/me", "ann"),
-  ("POST", "/customers", "bea"),
-  ("GET", "/customers", "bea"),
-  ("GET", "/customers/1", "bea"),
-  ("PUT", "/customers/1/active", "bea"),
-  ("PUT", "/customers/1/payouts-paused", "bea"),
-  ("PUT", "/customers/1/referrer", "bea"),
-  ("POST", "/customers/2/token", "bea"),
-  ("POST", "/purchases", "bea"),
-  ("GET", "/purchases/1", "bea"),
-  ("POST", "/purchases/1/refunds", "bea"),
-  ("GET", "/purchases/1/refunds", "bea"),
-  ("POST", "/payout-runs", "bea"),
-  ("POST", "/customers/1/settle", "bea"),
-  ("GET", "/payout-runs", "bea"),
-  ("GET", "/payout-runs/1/payouts", "bea"),
-  ("POST", "/payouts/1/return", "bea"),
-  ("GET", "/balances", "bea"),
-  ("POST", "/plans", "max"),
-  ("GET", "/plans", "max bea"),
-  ("GET", "/reports/invitations", "max"),
-  ("GET", "/customers/1/statements/2027-03", "ann bea"),
+// Each route that isn't the admin's alone, who may call it, and a body that it accepts.
+const routes: List<(Text, Text, Text, Text)> = [
+  ("GET", "/me", "ann", ""),
+  ("POST", "/customers", "bea", `{"name":"Di"}`),
+  ("GET", "/customers", "bea", ""),
+  ("GET", "/customers/1", "bea", ""),
+  ("PUT", "/customers/1/active", "bea", `{"is_active":true}`),
+  ("PUT", "/customers/1/payouts-paused", "bea", `{"payouts_paused":false}`),
+  ("PUT", "/customers/1/referrer", "bea", `{"referrer_id":null}`),
+  ("POST", "/customers/2/token", "bea", `{}`),
+  ("POST", "/purchases", "bea", `{"reference":"p","buyer_id":2,"amount_cents":100}`),
+  ("GET", "/purchases/1", "bea", ""),
+  ("POST", "/purchases/1/refunds", "bea", `{"reference":"r","amount_cents":100}`),
+  ("GET", "/purchases/1/refunds", "bea", ""),
+  ("POST", "/payout-runs", "bea", `{"reference":"run","minimum_cents":1000000}`),
+  ("POST", "/customers/1/settle", "bea", `{"reference":"settlement"}`),
+  ("GET", "/payout-runs", "bea", ""),
+  ("GET", "/payout-runs/1/payouts", "bea", ""),
+  ("POST", "/payouts/1/return", "bea", `{}`),
+  ("GET", "/balances", "bea", ""),
+  ("POST", "/plans", "max", json.encode(helpers.released_at_once)),
+  ("GET", "/plans", "max bea", ""),
+  ("GET", "/reports/invitations", "max", ""),
+  ("GET", "/customers/1/statements/2027-03", "ann bea", ""),
 ]
 
 // Returns a customer, a marketer and a member of billing staff, and the path of each one's token.
@@ -102,7 +103,7 @@ fn add_callers() -> List<(TestClient, Text)> {
 test "each role is refused by the routes that aren't theirs" {
   with_server(() => {
     callers = add_callers()
-    for (method, path, allowed) in routes {
+    for (method, path, allowed, _) in routes {
       expect scenarios.anonymous().call(method, path, "").status() == 401
       for (caller, _) in callers {
         expect (caller.call(method, path, "").status() != 403) == allowed.contains(caller.name)
@@ -129,7 +130,7 @@ test "no route serves a request that's finished after its token was replaced or 
   with_server(() => {
     for (caller, token_path) in add_callers() {
       endings: List<Str> = if caller.name == "ann" { ["POST"] } else { ["POST", "DELETE"] }
-      for (method, path, allowed) in routes {
+      for (method, path, allowed, _) in routes {
         if not allowed.contains(caller.name) { continue }
         for ending in endings {
           holder = helpers.with_token(caller.name, admin().post(token_path, "").text_at("token"))
@@ -138,6 +139,58 @@ test "no route serves a request that's finished after its token was replaced or 
         }
       }
     }
+  })
+}
+
+// Gives each route something to work on. Ann has been paid for one of Bo's purchases, and is owed
+// for another. The scene gets a request that each route accepts, for each caller who may send it.
+fn with_requests(scene: fn([Call])) {
+  with_server(() => {
+    callers = add_callers()
+    set_plan(helpers.released_at_once)
+    bo = helpers.enroll("Bo", 1)
+    _ = (buy("p1", bo), helpers.pay_out("first"), buy("p2", bo))
+
+    var requests = List<Call>()
+    for (caller, _) in callers {
+      for (method, path, allowed, body) in routes {
+        if allowed.contains(caller.name) { requests.push(caller.new_request(method, path, body)) }
+      }
+    }
+
+    scene(requests)
+  })
+}
+
+// Replaces Ann's token, and replaces (POST) or revokes (DELETE) those of the staff.
+fn end_tokens(method: Str) {
+  expect admin().post("/customers/1/token", "").status() == 201
+  for id in 1..=2 {
+    expect admin().call(method, "/staff/{id}/token", "").status() is 201 | 204
+  }
+}
+
+test "no route serves a request whose token ends while it waits for a run" {
+  ending = each("POST", "DELETE")
+  is_repeat = each(false, true)
+  with_requests(requests => {
+    if is_repeat {
+      for request in requests { expect request.send().status() is 200 | 201 }
+    }
+
+    runs = admin().get("/payout-runs").int_at("items.size")
+    _ = helpers.during_a_run(
+      () => tasks.map_index(requests.size, at => {
+        sent_at = Clock.monotonic()
+        reply = requests[at].send()
+        has_waited = Clock.monotonic() - sent_at > 1s
+        if has_waited { expect reply.status() == 401 } else { expect reply.status() is 200 | 201 }
+        reply
+      }),
+      () => end_tokens(ending),
+    )
+
+    expect admin().get("/payout-runs").int_at("items.size") == runs + 1
   })
 }
 
