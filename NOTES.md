@@ -11,7 +11,7 @@
 5. No reward is released before its purchase's refund period ends.
 6. A purchase, a refund, a payout run or a return counts once, however often it's sent. Each is saved whole or not at all.
 7. A customer sees only their own rewards and payouts, and can't count anyone else's. Only billing staff post money or pay it out, and only marketers set rates, apart from the admin, who can do both.
-8. A token that's been replaced or revoked gets 401, even for a request that was still being sent.
+8. A token that's been replaced or revoked gets 401, even for a request that was still being sent, or a run or a settlement that was waiting for its turn.
 9. No cent is paid twice, and no payout is more than its customer's statement shows that they were owed at that moment, however runs, refunds and returns overlap or are sent again, and whichever program writes the payout.
 10. A settlement clears its customer's account, and pays nobody else.
 11. Sending a settlement again pays nothing more.
@@ -21,7 +21,7 @@
 - There's one currency. An amount in a plan, a purchase or a refund is at most 100,000,000,000 cents, a refund period at most 3,650 days, and a name or a reference at most 200 characters.
 - Days and months are in UTC.
 - A purchase, a refund or a run is dated when it's posted, and can't be backdated. A purchase uses the plan, the chain and the active customers of that moment.
-- A purchase that overlaps a change of plan, referrer or activity may count as coming before it, even if the change is answered first. So may a request that's already at work in the database when its token ends.
+- A purchase that overlaps a change of plan, referrer or activity may count as coming before it, even if the change is answered first. So may a request that's already at work in the database when its token ends. A run or a settlement is at work once it has its turn.
 - A purchase is refused with 409 until there's a plan. To pause rewards, set a plan whose `pool_bps` is 0.
 - An inactive customer doesn't use up a level, so their share goes to the next active customer up the chain.
 - What a monthly cap cuts off goes to nobody. It isn't passed up the chain or carried into the next month.

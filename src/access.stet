@@ -69,22 +69,23 @@ fn find_holder(token_hash: [u8; 32]) -> auth.LookupResult<User> {
   :found(:customer(Holder { id: customer.id, token_hash }), Int(Role.customer))
 }
 
-fn User.still_has_token(self, edit tx: Tx) -> Bool {
+// Fails with 401 if the token that they signed in with has been replaced or revoked.
+fn User.confirm_token(self, edit tx: Tx) {
   found = match self {
-    :admin => return true
+    :admin => return
     :staff(holder) =>
       tx.one<Int>("select id from {StaffMembers.rows()} where token_hash = {holder.token_hash}")
     :customer(holder) =>
       tx.one<Int>("select id from {Customers.rows()} where token_hash = {holder.token_hash}")
   }
 
-  found is not none
+  if found is none { fail error.new(401, code: "token_ended") }
 }
 
 // A caller signs in when their headers arrive, and can then hold back the body. So their token is
 // looked up again here, in the request's own transaction.
 fn admit_only(roles: [Role], caller: SignedIn<User>, edit tx: Tx) {
-  if not caller.id.still_has_token(edit tx) { fail error.new(401, code: "token_ended") }
+  caller.id.confirm_token(edit tx)
   if not roles.any(role => Int(role) == caller.role) { fail error.forbidden() }
 }
 
@@ -98,15 +99,18 @@ pub Admin is verbs.Caller<User> {
   }
 }
 
-pub check Billing {}
+pub check Billing { user: User }
 
 pub Billing is verbs.Caller<User> {
   checks = ["not a customer", "not a marketer"]
   fn admit(take by: SignedIn<User>, _given: (), edit tx: Tx) -> Billing {
     admit_only([:billing, :admin], by, edit tx)
-    Billing {}
+    Billing { user: by.id }
   }
 }
+
+// For a handler that has waited since its caller was admitted.
+pub fn Billing.confirm_token(self, edit tx: Tx) { @user.confirm_token(edit tx) }
 
 pub check Marketer {}
 

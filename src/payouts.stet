@@ -91,6 +91,7 @@ fn post_settlement(billing: Billing, id: Int, new: NewSettlement) -> Created<Run
 fn run_once(billing: Billing, new: NewRun, customer_id: Int?) -> Run {
   run = db.read_committed(tx => {
     tx.execute("select take_turn_to_pay()")
+    billing.confirm_token(edit tx)
     tx.one<Run>("select * from {access.payout_runs(billing)} where reference = {new.reference}")
       else if customer_id is some(id) {
         add_settlement(billing, edit tx, new, id)
