@@ -475,3 +475,22 @@ test "a run or a settlement whose token ends while it waits is refused, and keep
     expect paid(pay_out("small")) == [(ann, 1, 300)]
   })
 }
+
+test "other requests are answered during a run, while settlements or repeats wait for it" {
+  is_repeat = each(false, true)
+  with_purchase(released_at_once, () => {
+    replies = helpers.during_a_run(
+      () => tasks.map_index(14, _ => {
+        if is_repeat { pay_out("slow", 1_000_000) } else { settle("a", bo) }
+      }),
+      () => {
+        expect buy("p2", cy).status() == 201 and refund("r2", 2, 10_000).status() == 201
+        expect statement(ann, "03").status() == 200
+        helpers.set_paused(ann, true)
+      },
+    )
+
+    expect replies.all(reply => reply.status() == 201 and reply.body == replies[0].body)
+    expect replies[0].int_at("total_cents") == if is_repeat { 0 } else { 500 }
+  })
+}
