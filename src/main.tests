@@ -5,6 +5,7 @@ import tasks
 import server/access_test { Customer }
 import server/request_search
 import server/scenarios { Call, Reply, TestClient }
+import server/test_db
 import ./helpers { add_chain, admin, buy, hire, refund, set_plan, shares, with_server }
 import ./rewards { Terms }
 
@@ -191,6 +192,48 @@ test "no route serves a request whose token ends while it waits for a run" {
     )
 
     expect admin().get("/payout-runs").int_at("items.size") == runs + 1
+  })
+}
+
+fn takes_turns(request: Call) -> Bool {
+  request.method == "POST" and (request.path == "/payout-runs" or request.path.ends_with("/settle"))
+}
+
+// Has the turn to pay for a time, as another copy of the server would.
+fn keep_the_turn(duration: Duration) {
+  var other = test_db.of_scene()
+  other.idle_transaction_timeout = none
+  with db.Pool = db.new_pool(), db.Db = other {
+    db.transaction_no_retry(tx => {
+      _ = tx.execute_and_count("select take_turn_to_pay()")
+      scenarios.wait(duration)
+    })
+  }
+}
+
+// A server has 16 connections to the database and 512 slots for requests, and gives each 30 s.
+test "only runs and settlements wait for a run, however many they are and however long it takes" {
+  set_time_limit(5m)
+  count = each(20, 700)
+  with_requests(requests => {
+    waiting = requests.filter(request => takes_turns(request))
+    (_, replies, _) = tasks.all(
+      () => keep_the_turn(45s),
+      () => tasks.map_index(count, at => {
+        scenarios.wait(100ms + 1ms * at)
+        waiting[at % waiting.size].send()
+      }),
+      () => {
+        scenarios.wait(10s)
+        for request in requests.filter(request => not takes_turns(request)) {
+          expect Call { ..copy request, timeout: 1s }.send().end is :status(200 | 201)
+        }
+      },
+    )
+
+    for at, reply in replies {
+      expect reply.status() == 201 and reply.body == replies[at % waiting.size].body
+    }
   })
 }
 
