@@ -16,6 +16,7 @@
 10. A settlement clears its customer's account, and pays nobody else.
 11. Sending a settlement again pays nothing more.
 12. A return never changes a payout other than the one that its body describes.
+13. Only runs and settlements wait for a run, however many of them there are.
 
 ## Other rules
 - There's one currency. An amount in a plan, a purchase or a refund is at most 100,000,000,000 cents, a refund period at most 3,650 days, and a name or a reference at most 200 characters.
@@ -49,7 +50,8 @@
 - A return's `customer_id` or `cents` can't be null, which gets 400. A body that can't be read gets 400 even if there's no such payout.
 - A payout doesn't lower a statement's `released_cents`. A payout's `number` counts that customer's own from 1.
 - Lines with the same time come in this order: awards, releases, payouts by number with each one's return after it, and reversals.
-- Runs take turns. Everything else goes on during a run, and a purchase, a return or a pause that overlaps one may count as coming after it, even if it's answered first. So after pausing a customer, check any run that was already at work.
+- Runs take turns. One waits for as long as those ahead of it take, even if its sender hangs up, and may not be served in the order that it was sent.
+- Everything else goes on during a run, and a purchase, a return or a pause that overlaps one may count as coming after it, even if it's answered first. So after pausing a customer, check any run that was already at work.
 - A refund that comes too late for a run is never dated before it, unless its rewards were still held at that run. If it would be, because they overlap or the clock was set back, it's dated a microsecond after the run.
 - If the clock is set back, a run isn't dated before the last run, or a return before its payout. A run still deducts every refund and payout, and doesn't pay a release or a return that's now in the future. Like statements, `GET /balances` leaves out whatever is dated later than the present.
 
@@ -66,4 +68,5 @@
 - A customer's token doesn't end when the member of staff who issued it leaves. Someone who kept a copy can read that customer's statements until it's replaced, and nothing records who issued it.
 - Each page of the report ranks the invitations afresh, so one that rises past the pages already read is left out, and one that falls may be shown twice.
 - A customer may get any number of rewards that fits under the cap. But each purchase adds up its earners' rewards for the month, so it takes about 7 ms at first, 40 ms after 50,000 and 140 ms after 200,000. Purchases with an earner in common take turns.
-- A run, and each page of the balances, adds up every reward ever made, and has 30 s like any request. A run that pays 50,000 customers takes about 2.5 s, or 4.5 s with a million rewards. A page takes about 0.2 s, or 1.6 s.
+- A run, and each page of the balances, adds up every reward ever made. A page has 30 s like any request, and a run has 30 s for each of its statements once it has its turn. A run that pays 50,000 customers takes about 2.5 s, or 4.5 s with a million rewards. A page takes about 0.2 s, or 1.6 s.
+- A server has room for about 3 waiting runs and settlements for each MiB of its memory limit. Any more get 503 if none comes free in 30 s. Those that are waiting when it stops get 503 too, and can be sent again.

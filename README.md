@@ -113,6 +113,7 @@ Where that stops:
 - **That a return changes only the payout that it describes (12).** Each mix of a right, wrong or missing customer and sum is tried on payouts that share one or the other.
 - **Who may call what, and what a customer can learn (7).** Customers with equal rewards and payouts get the same statements, cursors included, whoever bought, for how much, and whichever runs paid them. No route's reply to a customer changes with a purchase and a run that were only for someone else.
 - **That an ended token stops working (8).** Each role tries each of its routes while its token is replaced or revoked, both as the body is being sent and during a run.
+- **That only runs and settlements wait for a run (13).** Every other route is called while 700 of them wait for 45 s.
 - **Races, crashes and retries (6, 11).** Purchases race each other, refunds, and changes of referrer, activity and plan. Runs and settlements race each other, purchases, refunds, returns and pauses. A sample of the possible timings and faults is tried.
 
-The scripts in test/, which need Python, psql and curl, race two real copies of the server, and try a chain of 100,000 customers, a month of 50,000 rewards, and a run that pays 50,000 customers while purchases and refunds are being posted. They also settle accounts under load, and one with 50,000 rewards, and have psql try to pay twice at each isolation level.
+The scripts in test/, which need Python, psql and curl, race two real copies of the server, and try a chain of 100,000 customers, a month of 50,000 rewards, and a run that pays 50,000 customers while purchases and refunds are being posted. They also settle accounts under load, and one with 50,000 rewards, and have psql try to pay twice at each isolation level. slow/month_end.py, which is run by hand, has up to 800 settlements wait for a run over a million rewards.

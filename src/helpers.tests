@@ -235,7 +235,10 @@ const stop_runs: List<Sql> = [
 
 // Posts a run that pays nobody and takes two seconds. Meanwhile it calls `waiting`, and half a
 // second later `others`, which has to end before the run does.
-pub fn during_a_run(waiting: concurrent fn() -> List<Reply>, others: concurrent fn()) -> List<Reply> {
+pub fn during_a_run(
+  waiting: concurrent fn() -> List<Reply>,
+  others: concurrent fn(),
+) -> List<Reply> {
   for statement in stop_runs { hold_locks(statement, 0s) }
   (_, run, replies, _) = tasks.all(
     () => hold_locks("select pg_advisory_xact_lock(1)", 2s),
