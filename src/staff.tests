@@ -68,3 +68,31 @@ test "a write that's sent again under a new token isn't done twice" {
     expect first.status() == 201 and again.body == first.body
   })
 }
+
+test "a repeat whose body arrives after its sender's token has ended gets 401" {
+  ending = each("DELETE", "POST")
+  (path, body) = each(
+    ("/customers", `{"name":"Di"}`),
+    ("/purchases", `{"reference":"p1","buyer_id":2,"amount_cents":10000}`),
+  )
+
+  with_server(() => {
+    helpers.set_plan()
+    _ = helpers.add_chain(["Ann", "Bo"])
+    bea = hire("Bea", "billing").with_header("idempotency-key", "once")
+    first = bea.post(path, body)
+    expect first.status() == 201 and bea.with_slow_body(2s).post(path, body).body == first.body
+
+    (late, _) = tasks.all(
+      () => bea.with_slow_body(2s).post(path, body),
+      () => {
+        scenarios.wait(500ms)
+        admin().call(ending, "/staff/1/token", "")
+      },
+    )
+
+    expect late.status() == 401
+    expect admin().get("/customers").int_at("items.size")
+      == if path == "/customers" { 3 } else { 2 }
+  })
+}
