@@ -171,6 +171,42 @@ fn end_tokens(method: Str) {
   }
 }
 
+fn with_key(request: Call, key: Str) -> Call {
+  Call { ..copy request, headers: request.headers + [("idempotency-key", copy key)] }
+}
+
+type KeyUse = repeat | other_request | unused | malformed
+
+test "a write that's finished after its token has ended gets 401, whatever its idempotency key" {
+  ending = each("POST", "DELETE")
+  key_use = each(KeyUse.all)
+  with_requests(requests => {
+    writes = requests.filter(request => request.method != "GET")
+    for at, write in writes {
+      expect with_key(write, "key-{at}").send().status() is 200 | 201
+    }
+
+    (replies, _) = tasks.all(
+      () => tasks.map_index(writes.size, at => {
+        key: Text = match key_use {
+          :repeat => "key-{at}"
+          :other_request => "key-{(at + 1) % writes.size}"
+          :unused => "new-{at}"
+          :malformed => "k".repeat(5000)
+        }
+
+        Call { ..with_key(writes[at], key), send_duration: 2s }.send()
+      }),
+      () => {
+        scenarios.wait(500ms)
+        end_tokens(ending)
+      },
+    )
+
+    for reply in replies { expect reply.status() == 401 }
+  })
+}
+
 test "no route serves a request whose token ends while it waits for a run" {
   ending = each("POST", "DELETE")
   is_repeat = each(false, true)
