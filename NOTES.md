@@ -11,7 +11,7 @@
 5. No reward is released before its purchase's refund period ends.
 6. A purchase, a refund, a payout run or a return counts once, however often it's sent. Each is saved whole or not at all.
 7. A customer sees only their own rewards and payouts, and can't count anyone else's. Only billing staff post money or pay it out, and only marketers set rates, apart from the admin, who can do both.
-8. A token that's been replaced or revoked gets 401, even for a request that was still being sent, or a run or a settlement that was waiting for its turn.
+8. A token that's been replaced or revoked gets 401, even for a request or a repeat that was still being sent, or a run or a settlement that was waiting for its turn.
 9. No cent is paid twice, and no payout is more than its customer's statement shows that they were owed at that moment, however runs, refunds and returns overlap or are sent again, and whichever program writes the payout.
 10. A settlement clears its customer's account, and pays nobody else.
 11. Sending a settlement again pays nothing more.

@@ -89,6 +89,25 @@ fn admit_only(roles: [Role], caller: SignedIn<User>, edit tx: Tx) {
   if not roles.any(role => Int(role) == caller.role) { fail error.forbidden() }
 }
 
+// The library has refusals of its own. It checks an idempotency key's form before `admit` runs, and
+// answers 409 if `admit` refuses a repeat. This puts an ended token's 401 ahead of all of them.
+pub data EndedTokenFirst {}
+
+pub EndedTokenFirst is http.Order<User> {
+  fn answer(self, edit arrived: http.Arrived<User>, steps: http.OrderSteps<User>) -> http.Response {
+    arrived.require_path()
+    route = arrived.require_route()
+    caller = arrived.caller()
+    arrived.run(steps, route) catch refusal {
+      if caller is some(user) and refusal.status < 500 and refusal.status != 401 {
+        db.snapshot(tx => user.confirm_token(edit tx))
+      }
+
+      fail refusal
+    }
+  }
+}
+
 pub check Admin {}
 
 pub Admin is verbs.Caller<User> {

@@ -62,6 +62,7 @@ fn main() {
         request => access.sign_in(request, admin_token),
         http.json_errors,
         add_routes,
+        order: access.EndedTokenFirst {},
       )
     }
   })
