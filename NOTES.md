@@ -1,7 +1,7 @@
 # Notes
 
 ## Open questions
-- **Should a customer with held rewards have to wait to be settled?** They do: the answer is 409 `cannot_settle`, and says until when. The ticket asks to pay all that they've earned, but paying held rewards would break rules 5 and 9, and paying only the rest would break rule 10. An active customer whose invitees keep buying may always have something held, so make them inactive first.
+None.
 
 ## What must always hold
 1. The rewards for a purchase never add up to more than its pool, in whole cents.
@@ -58,6 +58,7 @@
 ### Settlements
 - A settlement is a run, so it takes its turn with the others, and the rules above on overlaps and dates apply to it.
 - It's refused while the customer is paused, has any cent held, or is owed nothing or less. A held reward that's been reversed in full doesn't count.
+- A customer with held rewards waits to be settled, and the refusal says until when. An active customer whose invitees keep buying may always have something held, so make them inactive first.
 - Sending it again gives the same run, even if the customer has since been paused, earned more or had the payout returned. An unknown customer gets 404, even with a used reference.
 - It doesn't close the account. A later reward, refund or return puts the customer back in the balances.
 - A return or a release that's later than the settlement's start, through an overlap or a clock that was set back, counts as held. But a return, or a reward with no refund period, that's also later than the settlement's `posted_at` just comes after it. The balances may list a settled customer until the clock reaches the dates of the settlement and the refunds that it deducted.
@@ -65,8 +66,10 @@
 ### Known limits
 - A statement shows each reward's time, level and cents. So someone who invited one person can tell who bought, and someone who knows the rates can estimate the price.
 - A buyer who fills a referrer's cap and is then refunded costs them the rewards for every purchase in between.
+- A partial refund goes by proportion, even if the purchase reached the pool's limit. So it can leave less than the smaller purchase would have earned.
+- A run that's made while the clock is fast dates later runs in the future too, until the clock catches up. The balances and statements don't show their payouts until then.
 - A customer's token doesn't end when the member of staff who issued it leaves. Someone who kept a copy can read that customer's statements until it's replaced, and nothing records who issued it.
 - Each page of the report ranks the invitations afresh, so one that rises past the pages already read is left out, and one that falls may be shown twice.
 - A customer may get any number of rewards that fits under the cap. But each purchase adds up its earners' rewards for the month, so it takes about 7 ms at first, 40 ms after 50,000 and 140 ms after 200,000. Purchases with an earner in common take turns.
 - A run, and each page of the balances, adds up every reward ever made. A page has 30 s like any request, and a run has 30 s for each of its statements once it has its turn. A run that pays 50,000 customers takes about 2.5 s, or 4.5 s with a million rewards. A page takes about 0.2 s, or 1.6 s.
-- A server has room for about 3 waiting runs and settlements for each MiB of its memory limit. Any more get 503 if none comes free in 30 s. Those that are waiting when it stops get 503 too, and can be sent again.
+- A server has room for about 3 waiting runs and settlements for each MiB of its memory limit. Any more get 503 if none comes free in 30 s. Those that are waiting when it stops get 504, and can be sent again. Between them they use one of its connections to the database, so rule 13 needs a `SQL_POOL` of at least 4.

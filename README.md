@@ -100,7 +100,7 @@ It also makes whoever adds a run or a payout take turns, and dates a refund afte
 Where that stops:
 - The checks against the plan, the chain and the cap are made as a row is added, so rows from before those checks existed weren't put through them.
 - It doesn't notice a reward that's too small or left out, a wrong original invitation, a refund's date, or which refund a reversal is listed under. A refund that another program dates before its purchase makes the statements in between show a negative balance.
-- It doesn't notice a payout that's too small, left out, under its run's minimum or to a paused customer, or one that another program adds to an earlier run. Nor does it notice a settlement that leaves something in the account.
+- It doesn't notice a payout that's too small, left out, under its run's minimum or to a paused customer, or one that another program adds to an earlier run. Nor does it notice a settlement that leaves something in the account, or check the count and total that a new run is added with.
 - The checks catch mistakes, and not a writer who sets out to get round them. One can pass the cap, for example, by marking rewards as reversed for part of a transaction.
 - What was owed goes by dates, as in a statement. So if another program's run is dated no later than a refund, that counts as a late refund, and leaves a debt.
 - Another program has to add rewards in a serializable transaction, and payouts in one at read committed. The tables' owner can switch the checks off, as loading past purchases requires.
