@@ -89,8 +89,8 @@ fn admit_only(roles: [Role], caller: SignedIn<User>, edit tx: Tx) {
   if not roles.any(role => Int(role) == caller.role) { fail error.forbidden() }
 }
 
-// The library has refusals of its own. It checks an idempotency key's form before `admit` runs, and
-// answers 409 if `admit` refuses a repeat. This puts an ended token's 401 ahead of all of them.
+// If `admit` refuses a repeat, the library answers 409 in its place. So this is the library's usual
+// order, except that a caller whose token has ended gets 401 for any refusal by a route.
 pub data EndedTokenFirst {}
 
 pub EndedTokenFirst is http.Order<User> {
