@@ -112,7 +112,7 @@ Where that stops:
 - **That a settlement clears its account (10).** It's tried with one cent still held, a microsecond before the release and at it, and while a refund is stopped partway.
 - **That a return changes only the payout that it describes (12).** Each mix of a right, wrong or missing customer and sum is tried on payouts that share one or the other.
 - **Who may call what, and what a customer can learn (7).** Customers with equal rewards and payouts get the same statements, cursors included, whoever bought, for how much, and whichever runs paid them. No route's reply to a customer changes with a purchase and a run that were only for someone else.
-- **That an ended token stops working (8).** Each role tries each of its routes while its token is replaced or revoked, both as the body is being sent and during a run. Each write is also tried with a used, an unused and a malformed idempotency key.
+- **That an ended token stops working (8).** Each role tries each of its routes while its token is replaced or revoked, both as the body is being sent and during a run. Each write is also tried with a used, an unused and a blank idempotency key.
 - **That only runs and settlements wait for a run (13).** Every other route is called while 700 of them wait for 45 s.
 - **Races, crashes and retries (6, 11).** Purchases race each other, refunds, and changes of referrer, activity and plan. Runs and settlements race each other, purchases, refunds, returns and pauses. A sample of the possible timings and faults is tried.
 

@@ -175,27 +175,28 @@ fn with_key(request: Call, key: Str) -> Call {
   Call { ..copy request, headers: request.headers + [("idempotency-key", copy key)] }
 }
 
-type KeyUse = repeat | other_request | unused | malformed
+type KeyUse = repeat | other_request | unused | blank
 
 test "a write that's finished after its token has ended gets 401, whatever its idempotency key" {
   ending = each("POST", "DELETE")
   key_use = each(KeyUse.all)
   with_requests(requests => {
     writes = requests.filter(request => request.method != "GET")
+    expect with_key(writes[0], " ").send().status() == 400
     for at, write in writes {
       expect with_key(write, "key-{at}").send().status() is 200 | 201
     }
 
     (replies, _) = tasks.all(
       () => tasks.map_index(writes.size, at => {
-        key: Text = match key_use {
-          :repeat => "key-{at}"
-          :other_request => "key-{(at + 1) % writes.size}"
-          :unused => "new-{at}"
-          :malformed => "k".repeat(5000)
+        request = match key_use {
+          :repeat => with_key(writes[at], "key-{at}")
+          :other_request => with_key(writes[at], "key-{(at + 1) % writes.size}")
+          :unused => with_key(writes[at], "new-{at}")
+          :blank => with_key(writes[at], " ")
         }
 
-        Call { ..with_key(writes[at], key), send_duration: 2s }.send()
+        Call { ..request, send_duration: 2s }.send()
       }),
       () => {
         scenarios.wait(500ms)
