@@ -66,6 +66,11 @@ Send a token as `Authorization: Bearer …`. The admin can also do all that bill
 
 A `reference` is the billing system's own id. Sending one again gives the same purchase, refund or run, or 409 if the details differ. Runs and settlements share their references, and go by those alone. To retry another write safely, send an `idempotency-key` header. A list, or a statement's lines, comes in pages of up to 200: pass its `next` as `?after=`. An error is `{"error": "…"}`, often with a `code` or a `field`.
 
+## Speed and limits
+- A customer may get any number of rewards that fits under the cap. But each purchase adds up its earners' rewards for the month, so it takes about 7 ms at first, 40 ms after 50,000 and 140 ms after 200,000. Purchases with an earner in common take turns.
+- A run, and each page of the balances, adds up every reward ever made. A run that pays 50,000 customers takes about 2.5 s, or 4.5 s with a million rewards. A page takes about 0.2 s, or 1.6 s. A page has 30 s like any request, and a run has 30 s for each of its statements once it has its turn.
+- A server has room for about 3 waiting runs and settlements for each MiB of its memory limit. Any more get 503 if none comes free in 30 s. Those that are waiting when it stops get 504, and can be sent again. Between them they use one of its connections to the database, so keep `SQL_POOL` at 4 or more for other requests to go on.
+
 ## What's proved, checked and tested
 The numbers are those of the rules in NOTES.md.
 
@@ -110,10 +115,10 @@ Where that stops:
 - **When a reward shows as released (5).** Statements, refunds and the report are tried at the very moment, and a microsecond before it. So are the ends of months and days.
 - **That no statement shows a payout of more than was owed (9).** The statements of those histories are read down line by line. Refunds are also stopped partway while a run overtakes them, and the other way round. Another program also adds random payouts among the server's writes.
 - **That a settlement clears its account (10).** It's tried with one cent still held, a microsecond before the release and at it, and while a refund is stopped partway.
-- **That a return changes only the payout that it describes (12).** Each mix of a right, wrong or missing customer and sum is tried on payouts that share one or the other.
+- **That a return changes only the payout that it describes (11).** Each mix of a right, wrong or missing customer and sum is tried on payouts that share one or the other.
 - **Who may call what, and what a customer can learn (7).** Customers with equal rewards and payouts get the same statements, cursors included, whoever bought, for how much, and whichever runs paid them. No route's reply to a customer changes with a purchase and a run that were only for someone else.
 - **That an ended token stops working (8).** Each role tries each of its routes while its token is replaced or revoked, both as the body is being sent and during a run. Each write is also tried with a used, an unused and a blank idempotency key.
-- **That only runs and settlements wait for a run (13).** Every other route is called while 700 of them wait for 45 s.
-- **Races, crashes and retries (6, 11).** Purchases race each other, refunds, and changes of referrer, activity and plan. Runs and settlements race each other, purchases, refunds, returns and pauses. A sample of the possible timings and faults is tried.
+- **That only runs and settlements wait for a run (12).** Every other route is called while 700 of them wait for 45 s.
+- **Races, crashes and retries (6).** Purchases race each other, refunds, and changes of referrer, activity and plan. Runs and settlements race each other, purchases, refunds, returns and pauses. A sample of the possible timings and faults is tried.
 
 The scripts in test/, which need Python, psql and curl, race two real copies of the server, and try a chain of 100,000 customers, a month of 50,000 rewards, and a run that pays 50,000 customers while purchases and refunds are being posted. They also settle accounts under load, and one with 50,000 rewards, and have psql try to pay twice at each isolation level. slow/month_end.py, which is run by hand, has up to 800 settlements wait for a run over a million rewards.
