@@ -217,6 +217,19 @@ test "a run needs a reference and a minimum of at least a cent" {
   })
 }
 
+test "a purchase, a refund and a run can have the same reference" {
+  with_purchase(released_at_once, () => {
+    expect refund("p1", 1, 2000).status() == 201
+    expect paid(pay_out("p1")) == [(ann, 1, 240), (bo, 1, 400)]
+  })
+}
+
+test "a return's body is read before its payout is looked for" {
+  with_purchase(released_at_once, () => {
+    expect send_back(99, `{`).status() == 400 and send_back(99).status() == 404
+  })
+}
+
 // ## Runs that overlap other writes
 
 // Sends `first`, which stops at what `query` locks, and sends `second` in the meantime.
@@ -377,6 +390,22 @@ test "an account can't be settled until its last reward is released" {
   })
 }
 
+test "a refusal names a pause before a held reward, and that before a debt" {
+  with_purchase(released_at_once, () => {
+    _ = (pay_out("a"), refund("r1", 1, 5000))
+    helpers.set_plan(usual_terms)
+    _ = buy("p2", cy)
+    expect balances().0 == [(ann, 300, -150), (bo, 500, -250)]
+
+    helpers.set_paused(bo, true)
+    expect_cannot_settle(settle("bo-last", bo), "paused")
+    helpers.set_paused(bo, false)
+    expect_cannot_settle(settle("bo-last", bo), "held until 2027-03-31T12:00:00")
+    set_clock(noon("03-31"))
+    expect paid(settle("bo-last", bo)) == [(bo, 2, 250)]
+  })
+}
+
 test "one cent is settled, and a held reward that's been reversed in full doesn't stop it" {
   with_purchase(usual_terms, () => {
     set_clock(noon("04-01"))
@@ -492,5 +521,17 @@ test "other requests are answered during a run, while settlements or repeats wai
 
     expect replies.all(reply => reply.status() == 201 and reply.body == replies[0].body)
     expect replies[0].int_at("total_cents") == if is_repeat { 0 } else { 500 }
+  })
+}
+
+test "a settlement whose customer is paused while it waits is refused, and keeps no reference" {
+  with_purchase(released_at_once, () => {
+    replies =
+      helpers.during_a_run(() => [settle("bo-last", bo)], () => helpers.set_paused(bo, true))
+    expect_cannot_settle(replies[0], "paused")
+    expect not admin().get("/payout-runs").contains("bo-last")
+
+    helpers.set_paused(bo, false)
+    expect paid(settle("bo-last", bo)) == [(bo, 1, 500)]
   })
 }

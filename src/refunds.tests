@@ -1,7 +1,10 @@
 import keys { KeyChecks }
 import tasks
 import server/scenarios { Reply }
-import ./helpers { add_chain, admin, buy, refund, set_plan, shares, usual_terms, with_server }
+import ./helpers {
+  add_chain, admin, ann, balances, bo, buy, cy, refund, released_at_once, set_plan, shares,
+  usual_terms, with_purchase, with_server,
+}
 import ./rewards { Terms }
 
 with scenarios
@@ -79,5 +82,25 @@ test "a reversal makes room under the cap of its purchase's month only" {
     expect shares(buy("p3", 2)) == [(1, 500)]
     expect reversed(refund("r2", 1, 6000)) == [(1, 300)]
     expect shares(buy("p4", 2)).is_empty()
+  })
+}
+
+test "a partial refund goes by proportion, even if the purchase reached the pool's limit" {
+  with_purchase(released_at_once, () => {
+    expect shares(buy("p2", cy, 100_000)) == [(bo, 2500), (ann, 1500)]
+    expect reversed(refund("r1", 2, 50_000)) == [(bo, 1250), (ann, 750)]
+    expect balances().0 == [(ann, 0, 1050), (bo, 0, 1750)]
+  })
+}
+
+test "a lower cap takes nothing back, and a refund doesn't top up a reward that it cut" {
+  with_purchase(released_at_once, () => {
+    set_plan(Terms { ..released_at_once, monthly_cap_cents: 400 })
+    expect shares(buy("p2", cy)) == [(ann, 100)]
+    expect balances().0 == [(ann, 0, 400), (bo, 0, 500)]
+
+    expect reversed(refund("r1", 1, 10_000)) == [(bo, 500), (ann, 300)]
+    expect balances().0 == [(ann, 0, 100)]
+    expect shares(buy("p3", cy)) == [(bo, 400), (ann, 300)]
   })
 }

@@ -56,8 +56,9 @@ def running(copy=0):
 
 
 def sql(statement):
-    command = ["psql", os.environ["DATABASE_URL"], "-qX", "-v", "ON_ERROR_STOP=1", "-c", statement]
-    subprocess.run(command, check=True)
+    """Returns the rows that psql prints."""
+    command = ["psql", os.environ["DATABASE_URL"], "-qXAt", "-v", "ON_ERROR_STOP=1", "-c", statement]
+    return subprocess.check_output(command, text=True).strip()
 
 
 @contextlib.contextmanager
