@@ -7,15 +7,14 @@ import sql { Row }
 import server/db { Page, Tx }
 import server/http { Created }
 import server/row
-import server/slots
 import server/verbs { Verbs }
 import ./access { Billing, User }
 import ./calendar
 import ./inputs { Paging, Reference }
+import ./turns
 
 pub fn add_routes(edit router: http.Router<User>) {
-  // With a time limit of their own, these don't take the slots that other requests run in.
-  router.with(http.Options { time_limit: forever }, waiting => {
+  router.with(turns.route_options, waiting => {
     waiting.write("POST /payout-runs", post_run)
     waiting.write("POST /customers/:id/settle", post_settlement)
   })
@@ -91,33 +90,21 @@ fn post_settlement(billing: Billing, id: Int, new: NewSettlement) -> Created<Run
   Created(run_once(billing, NewRun { reference: new.reference, minimum_cents: 1 }, customer_id))
 }
 
-// A run reads everyone's rewards, so as a serializable transaction it would keep losing to
-// purchases and refunds. It relies on the locks in payout_rules.stet instead.
 fn run_once(billing: Billing, new: NewRun, customer_id: Int?) -> Run {
-  // Waiting in the database takes a connection, so only the first in this server's queue does.
-  answered = slots.run_when_free("payout run", () => 1, forever, () => db.read_committed(tx => {
-    take_turn(billing, edit tx)
+  run = turns.in_turn(billing, tx => {
     tx.one<Run>("select * from {access.payout_runs(billing)} where reference = {new.reference}")
       else if customer_id is some(id) {
         add_settlement(billing, edit tx, new, id)
       } else {
         add_run(billing, edit tx, new)
       }
-  }))
+  })
 
-  run = answered else fail error.new(503, "it was stopped while it waited for its turn")
   if run.minimum_cents != new.minimum_cents or run.customer_id != customer_id {
     fail error.conflict("another run has that reference", code: "reference_used")
   }
 
   run
-}
-
-// Waits for as long as the runs ahead take. What follows has a time limit, as others wait for it.
-fn take_turn(billing: Billing, edit tx: Tx) {
-  tx.execute("select take_turn_to_pay()")
-  tx.execute("select set_config('statement_timeout', '30s', true)")
-  billing.confirm_token(edit tx)
 }
 
 fn add_run(billing: Billing, edit tx: Tx, new: NewRun) -> Run {
