@@ -11,6 +11,7 @@ import server/verbs { Verbs }
 import ./access { Billing, User }
 import ./calendar
 import ./inputs { Paging, Reference }
+import ./owed { Payable, Standing }
 import ./turns
 
 pub fn add_routes(edit router: http.Router<User>) {
@@ -113,7 +114,8 @@ fn add_run(billing: Billing, edit tx: Tx, new: NewRun) -> Run {
   tx.execute("""
     insert into {access.payouts(billing)} (run_id, paid_at, customer_id, number, cents)
     select {run.id}, {run.posted_at}, due.customer_id, due.number, due.cents
-    from {payable(billing, now)} due where due.cents >= {run.minimum_cents} order by due.customer_id
+    from {owed.payable(billing, now)} due where due.cents >= {run.minimum_cents}
+    order by due.customer_id
     """)
   finish_run(billing, edit tx, run)
 }
@@ -135,27 +137,6 @@ fn finish_run(billing: Billing, edit tx: Tx, run: Run) -> Run {
     """))
 }
 
-// A customer's next payout, if it's large enough.
-data Payable is Row { customer_id: Int, number: Int, cents: Int }
-
-// Returns what each customer who isn't paused is owed. Every reversal and payout is deducted
-// whatever its date, so that setting the clock back can't bring back money that has gone.
-fn payable(billing: Billing, now: Moment) -> sql.Rows<Payable> {
-  // This has no join, which could be planned as a scan for each customer.
-  """
-    select customer_id, max(number) + 1 as number, sum(cents)::bigint as cents
-    from (
-      select customer_id, 0 as number, cents - reversed_cents as cents, false as is_paused
-      from {access.rewards(billing)} where releases_at <= {now}
-      union all
-      select customer_id, number, case when returned_at <= {now} then 0 else -cents end, false
-      from {access.payouts(billing)}
-      union all
-      select id, 0, 0, true from {access.customers(billing)} where payouts_paused) entry
-    group by customer_id having not bool_or(is_paused)
-    """
-}
-
 // ## Settlements
 
 fn add_settlement(billing: Billing, edit tx: Tx, new: NewRun, customer_id: Int) -> Run {
@@ -173,51 +154,20 @@ fn add_settlement(billing: Billing, edit tx: Tx, new: NewRun, customer_id: Int) 
   finish_run(billing, edit tx, run)
 }
 
-// `number` and `cents` are those of the customer's Payable, or 0 if they have none.
-data Account is Row { payouts_paused: Bool, held_until: Moment?, number: Int, cents: Int }
-
 // Returns the payout that would clear a customer's account, or fails with why there's none.
 fn clearing_payout(billing: Billing, edit tx: Tx, customer_id: Int, now: Moment) -> Payable {
-  due = payable(billing, now).where("customer_id = {customer_id}")
-
   // It's one statement so that a write in between can't be half seen.
-  account = row.required(tx.one<Account>("""
-    select customer.payouts_paused, coalesce(due.number, 0) as number,
-      coalesce(due.cents, 0) as cents,
-      (select max(hold.ends_at) from {holds(billing, customer_id, now)} hold) as held_until
-    from {access.customers(billing)} left join {due} due on true where customer.id = {customer_id}
-    """))
+  standing = row.required(
+    tx.one<Standing>("select * from {owed.standing(billing, customer_id, now)} standing")
+  )
 
-  if account.payouts_paused {
-    fail error.conflict("this customer's payouts are paused", code: "cannot_settle")
+  if standing.payouts_paused { fail cannot_settle("this customer's payouts are paused") }
+  if standing.held_until is some(end) {
+    fail cannot_settle("this customer has rewards that are held until {end}")
   }
 
-  if account.held_until is some(end) {
-    fail error.conflict(
-      "this customer has rewards that are held until {end}",
-      code: "cannot_settle",
-    )
-  }
-
-  if account.cents <= 0 {
-    fail error.conflict("there's nothing to pay this customer", code: "cannot_settle")
-  }
-
-  Payable { customer_id, number: account.number, cents: account.cents }
+  if standing.due.cents <= 0 { fail cannot_settle("there's nothing to pay this customer") }
+  standing.due
 }
 
-data Hold is Row { ends_at: Moment }
-
-// Returns a row for each sum that a settlement would leave behind, because it isn't payable yet.
-// A return, or a reward with no refund period, is later than `now` only by an overlap or a clock
-// that was set back. If it's later than the settlement's date too, it just comes after it.
-fn holds(billing: Billing, customer_id: Int, now: Moment) -> sql.Rows<Hold> {
-  """
-    select releases_at as ends_at from {access.rewards(billing)}
-    where customer_id = {customer_id} and releases_at > {now} and cents > reversed_cents
-      and (releases_at > awarded_at or releases_at <= latest_run_at())
-    union all
-    select returned_at from {access.payouts(billing)}
-    where customer_id = {customer_id} and returned_at > {now} and returned_at <= latest_run_at()
-    """
-}
+fn cannot_settle(why: error.Sentence) -> error.Error { error.conflict(why, code: "cannot_settle") }
