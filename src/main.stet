@@ -17,6 +17,7 @@ import ./plans
 import ./purchases
 import ./refunds
 import ./reports
+import ./runs
 import ./staff
 import ./statements
 
@@ -26,6 +27,7 @@ fn add_routes(edit router: http.Router<User>) {
   plans.add_routes(edit router)
   purchases.add_routes(edit router)
   refunds.add_routes(edit router)
+  runs.add_routes(edit router)
   payouts.add_routes(edit router)
   balances.add_routes(edit router)
   statements.add_routes(edit router)

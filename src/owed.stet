@@ -106,6 +106,13 @@ pub fn balances(billing: Billing, now: Moment) -> sql.Rows<Balance> {
 // A customer's next payout, if `cents` is enough. It may be 0 or less.
 pub data Payable is Row { customer_id: Int, number: Int, cents: Int }
 
+pub fn Payable.as_row(self) -> sql.Rows<Payable> {
+  """
+    select {@customer_id}::bigint as customer_id, {@number}::bigint as number,
+      {@cents}::bigint as cents
+    """
+}
+
 // Returns the next payout of each customer who isn't paused.
 pub fn payable(billing: Billing, now: Moment) -> sql.Rows<Payable> {
   """
