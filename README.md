@@ -88,7 +88,7 @@ Working out a pool, a reward or a reversal is also proved never to overflow (src
 Nothing is proved about payout runs, settlements, `GET /balances` or the report's figures, which are worked out in SQL.
 
 ### Checked by the database
-It refuses these at run time, whichever program writes (src/database.stet, src/award_rules.stet and src/payout_rules.stet):
+It refuses these at run time, whichever program writes (src/schema/):
 - Rewards that add up to more than their pool, or a pool that isn't what the plan in force gives (1).
 - Refunds that exceed their purchase, or a reward whose reversals don't add up to its refunded part (2).
 - A customer who is their own referrer (3).

@@ -1,47 +1,53 @@
-// The migrations by which the database checks a purchase and its rewards as they're added. They
-// work the rules out again in SQL, so that a slip in the server can't save too much. To change one,
-// replace its function in a new step.
-//
-// These are triggers of our own, because a rule from server/db_rules that reads a plan or a chain
-// would make all purchases take turns to commit.
+// The table of rewards, and its rules. It's made by `create_purchase`, in purchase.stet, which also
+// has the rules for all of a purchase's rewards together. `create_refund`, in refund.stet, adds the
+// column `reversed_cents`.
 import server/db
+import server/db_rules
 
-// Fails the transaction with the code that server/db_rules uses, so the log names the rule.
-pub const create_check_rule = db.step(
-  "create_check_rule",
+pub const index_statements = db.step(
+  "index_statements",
   """
-    create function check_rule(rule text, holds boolean) returns void language plpgsql as $$
-    begin
-      if holds is not true then
-        raise using errcode = '23R01', constraint = rule,
-          message = 'the transaction would break the rule ' || rule;
-      end if;
-    end $$
+    create index reward_by_release on reward (customer_id, releases_at);
+    create index reward_reversed on reward (customer_id) where reversed_cents > 0
     """,
 )
 
-pub const check_new_purchase = db.step(
-  "check_new_purchase",
+// A reward's id counts everyone's rewards, so statements show this number, which counts only
+// its customer's. A trigger sets it, so that an older build's rewards get one too.
+pub const number_rewards = db.step(
+  "number_rewards",
   """
-    create function check_new_purchase() returns trigger language plpgsql as $$
-    declare
-      terms plan;
+    alter table reward add number bigint, disable trigger user;
+    update reward set number = counted.number
+    from (select id, row_number() over (partition by customer_id order by id) as number
+      from reward) counted
+    where counted.id = reward.id;
+    alter table reward alter number set not null, add unique (customer_id, number),
+      enable trigger user;
+
+    create function number_reward() returns trigger language plpgsql as $$
     begin
-      select * into terms from plan order by id desc limit 1;
-      perform
-        check_rule('purchase_is_dated_now', new.posted_at = now()),
-        check_rule('plan_is_in_force', new.plan_id = terms.id),
-        check_rule('pool_follows_plan',
-          new.pool_cents = least(new.amount_cents * terms.pool_bps / 10000, terms.max_pool_cents)),
-        check_rule('refund_period_follows_plan',
-          new.refund_period_ends_at = new.posted_at + terms.refund_days * interval '24 hours');
-      return null;
+      new.number := 1 + coalesce(
+        (select number from reward where customer_id = new.customer_id
+          order by number desc limit 1),
+        0);
+      return new;
     end $$;
 
-    create trigger check_new_purchase after insert on purchase
-      for each row execute function check_new_purchase()
+    create trigger number_reward before insert on reward
+      for each row execute function number_reward()
     """,
 )
+
+// ## Rules that always hold
+
+pub const reversals_add_up = db_rules.always(
+  "reversals_add_up",
+  "reward",
+  "reversed_cents = (select coalesce(sum(cents), 0) from reversal where reward_id = reward.id)",
+)
+
+// ## Rules for a new reward
 
 pub const check_new_reward = db.step(
   "check_new_reward",
@@ -97,3 +103,21 @@ pub const check_new_reward = db.step(
       for each row execute function check_new_reward()
     """,
 )
+
+// ## Only `reversed_cents` may change
+
+pub const reward_stays_as_awarded = db_rules.on_update(
+  "reward_stays_as_awarded",
+  "reward",
+  """
+    (new.purchase_id, new.customer_id, new.cents) = (old.purchase_id, old.customer_id, old.cents)
+    """,
+)
+
+pub const reward_keeps_level =
+  db_rules.on_update("reward_keeps_level", "reward", "(new.id, new.level) = (old.id, old.level)")
+
+pub const reward_keeps_number =
+  db_rules.on_update("reward_keeps_number", "reward", "new.number = old.number")
+
+pub const reward_is_kept = db_rules.on_delete("reward_is_kept", "reward", "false")
