@@ -1,7 +1,7 @@
 // What customers are owed. `accounts` adds that up, from the rows that one of two views counts.
 //
-// The database checks each payout by SQL of its own (payout_rules.stet). Keep that apart from this,
-// so that one slip can't be in both.
+// The database checks each payout by SQL of its own (schema/payout.stet). Keep that apart from
+// this, so that one slip can't be in both.
 import json { Json }
 import sql { Row }
 import ./access { Billing, Customers, Payouts, Refunds, Rewards }

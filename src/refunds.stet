@@ -63,7 +63,7 @@ fn add_refund(billing: Billing, edit tx: Tx, purchase: Purchase, new: NewRefund)
   }
 
   // Even if the clock has been set back, a statement mustn't show a reversal before its reward.
-  // The database moves this later if a payout run has overtaken it (payout_rules.stet).
+  // The database moves this later if a payout run has overtaken it (schema/run_order.stet).
   posted_at = max(calendar.now(edit tx), purchase.posted_at)
   refund = row.required(tx.execute_one<Refund>("""
     insert into {access.refunds(billing)} (reference, purchase_id, amount_cents, posted_at)

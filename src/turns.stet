@@ -1,7 +1,7 @@
 // Runs and settlements take turns, across all copies of the server, and nothing else waits for one.
 //
 // A run reads everyone's rewards, so as a serializable transaction it would keep losing to
-// purchases and refunds. It's at read committed, and relies on the locks in payout_rules.stet.
+// purchases and refunds. It's at read committed, and relies on the locks in schema/run_order.stet.
 import error
 import server/db { Tx }
 import server/http

@@ -1,5 +1,5 @@
 // The tables of refunds and their reversals, whose rows never change. The rules for their sums are
-// in purchase.stet and reward.stet.
+// in purchase.stet and reward.stet, and run_order.stet may move a new refund's date.
 import server/db
 import server/db_rules
 
