@@ -2,7 +2,6 @@ import keys { KeyChecks }
 import sql
 import server/scenarios
 import server/test_db
-import ./database
 import ./helpers { with_server }
 import ./main
 
@@ -158,7 +157,6 @@ test "a change of ids can't make a customer their own referrer" {
 }
 
 test "the first release's rewards get their numbers, new ones follow on, and all count as unpaid" {
-  first_release = database.Migrations.steps[..17]
   inserts: List<Sql> = [
     "insert into customer (name, referrer_id) values ('Ann', null), ('Bo', 1), ('Cy', 2)",
     "insert into plan values (1, 1000, 5000, array[5000, 3000], 10000, 0)",
@@ -184,7 +182,7 @@ test "the first release's rewards get their numbers, new ones follow on, and all
 }
 
 test "a run from before there were settlements is an ordinary one" {
-  before_settlements = database.Migrations.steps[..43]
+  before_settlements = first_release + stricter_rules + payout_runs
   inserts: List<Sql> = [
     "insert into customer (name) values ('Ann')",
     "insert into payout_run (reference, minimum_cents, posted_at) values ('old', 1, now())",

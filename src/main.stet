@@ -1,5 +1,5 @@
-// A referral service on Postgres. Any number of copies can share the database. database.stet has
-// the tables and the rules that they keep, and access.stet says who may do what.
+// A referral service on Postgres. Any number of copies can share the database. schema/ has the
+// tables and the rules that they keep, and access.stet says who may do what.
 
 import cores
 import keys
