@@ -1,10 +1,9 @@
 // These write to the database as another program could, or as a server with a bug would.
 import keys { KeyChecks }
 import sql
-import server/db { Tx }
 import server/scenarios
-import server/test_db
 import ./helpers { add_chain, set_plan, usual_terms, with_server }
+import ./other_program
 import ./rewards { Terms }
 
 with scenarios
@@ -23,23 +22,24 @@ data Sale {
   awards: List<Award> = [],
 }
 
-fn add(edit tx: Tx, sale: Sale) {
-  tx.execute("""
+fn Sale.inserts(self) -> List<Sql> {
+  purchase: Sql = """
     insert into purchase
       (reference, buyer_id, amount_cents, plan_id, pool_cents, posted_at, refund_period_ends_at)
-    values ('direct ' || (select count(*) from purchase), {sale.buyer_id}, {sale.cents},
-      {sale.plan_id}, {sale.pool_cents}, now() - {sale.age}::interval,
-      now() - {sale.age}::interval + {sale.period}::interval)
-    """)
-  for award in sale.awards { add_to_last_purchase(edit tx, award) }
+    values ('direct ' || (select count(*) from purchase), {@buyer_id}, {@cents},
+      {@plan_id}, {@pool_cents}, now() - {@age}::interval,
+      now() - {@age}::interval + {@period}::interval)
+    """
+  [purchase] + @awards.map(award => award.insert())
 }
 
-fn add_to_last_purchase(edit tx: Tx, award: Award) {
-  tx.execute("""
+// It's for the last purchase.
+fn Award.insert(self) -> Sql {
+  """
     insert into reward (purchase_id, customer_id, level, cents, awarded_at, releases_at)
-    select id, {award.customer_id}, {award.level}, {award.cents}, posted_at, refund_period_ends_at
+    select id, {@customer_id}, {@level}, {@cents}, posted_at, refund_period_ends_at
     from purchase order by id desc limit 1
-    """)
+    """
 }
 
 // Takes each reward's customer, level and cents.
@@ -47,24 +47,13 @@ fn awarding(awards: [(Int, Int, Int)]) -> Sale {
   Sale { awards: awards.map(((customer_id, level, cents)) => Award { customer_id, level, cents }) }
 }
 
-// `setting` is sent first, in the same transaction.
-fn save(sale: Sale, setting: Sql? = none) {
-  with db.Pool = db.new_pool(), db.Db = test_db.of_scene() {
-    db.transaction(tx => {
-      if setting is some(statement) { tx.execute(db.unchecked(statement)) }
-      add(edit tx, sale)
-    })
-  }
+// The `settings` are sent first, in the same transaction.
+fn save(sale: Sale, settings: [Sql] = []) {
+  other_program.serializable(settings, rest: sale.inserts())
 }
 
-fn save_later(award: Award) {
-  with db.Pool = db.new_pool(), db.Db = test_db.of_scene() {
-    db.transaction(tx => add_to_last_purchase(edit tx, award))
-  }
-}
-
-fn expect_refused(rule: Str, sale: Sale, setting: Sql? = none) {
-  expect save(sale, setting) fails e and "{e}".contains(rule)
+fn expect_refused(rule: Str, sale: Sale, settings: [Sql] = []) {
+  expect save(sale, settings) fails e and "{e}".contains(rule)
 }
 
 fn with_chain(terms: Terms, scene: fn()) {
@@ -129,7 +118,7 @@ test "a saved reward is at most its level's share, and comes with its purchase" 
     save(awarding([(3, 1, 500)]))
 
     late = Award { customer_id: 2, level: 2, cents: 300 }
-    expect save_later(late) fails e and "{e}".contains("reward_comes_with_purchase")
+    other_program.expect_refused("reward_comes_with_purchase", late.insert())
   })
 }
 
@@ -145,7 +134,7 @@ test "a saved reward can fill its customer's cap, and can't pass it" {
 
     // It's already April where this writer is, but the month goes by UTC.
     helpers.skip_to("2027-03-31T23:59:00Z")
-    expect_refused("reward_fits_cap", awarding([(3, 1, 1)]), "set local time zone 'Asia/Tokyo'")
+    expect_refused("reward_fits_cap", awarding([(3, 1, 1)]), ["set local time zone 'Asia/Tokyo'"])
 
     helpers.skip_to("2027-04-01T00:00:00Z")
     save(awarding([(3, 1, 500)]))
@@ -154,9 +143,7 @@ test "a saved reward can fill its customer's cap, and can't pass it" {
 
 test "a reward can't be saved at a level of isolation that could race past a cap" {
   with_chain(usual_terms, () => {
-    with db.Pool = db.new_pool(), db.Db = test_db.of_scene() {
-      expect db.read_committed(tx => add(edit tx, awarding([(3, 1, 500)]))) fails e
-        and "{e}".contains("awards_are_serializable")
-    }
+    expect other_program.read_committed(awarding([(3, 1, 500)]).inserts()) fails e
+      and "{e}".contains("awards_are_serializable")
   })
 }

@@ -4,20 +4,10 @@ import server/scenarios
 import server/test_db
 import ./helpers { with_server }
 import ./main
+import ./other_program { expect_refused, send }
 
 with scenarios
 with Keys, KeyChecks = helpers.fake_keys()
-
-// Sends a statement as another program could.
-fn send(statement: Sql) {
-  with db.Pool = db.new_pool(), db.Db = test_db.of_scene() {
-    db.transaction(tx => tx.execute(db.unchecked(statement)))
-  }
-}
-
-fn expect_refused(rule: Str, statement: Sql) {
-  expect send(statement) fails e and "{e}".contains(rule)
-}
 
 // Cy's purchase gave 500 cents to Bo and 300 to Ann, and half of it has been refunded.
 fn with_refunded_purchase(scene: fn()) {
@@ -104,9 +94,7 @@ fn pay(customer_id: Int, cents: Int, settles: Int? = none) {
     select id, posted_at, {customer_id}, id, {cents} from run
     """
 
-  with db.Pool = db.new_pool(), db.Db = test_db.of_scene() {
-    db.read_committed(tx => tx.execute(db.unchecked(statement)))
-  }
+  other_program.read_committed([statement])
 }
 
 test "the database refuses a payout that's held, refunded or already paid" {

@@ -10,6 +10,7 @@ import server/scenarios { Reply, TestClient, as_user }
 import server/test_db
 import ./database
 import ./main
+import ./other_program
 import ./rewards { Terms }
 
 const admin_token: Str = "the admin's token for tests"
@@ -36,24 +37,7 @@ pub fn with_stopped_clock(scene: fn()) {
   )
 }
 
-pub fn set_clock(to: Moment) {
-  with db.Pool = db.new_pool(), db.Db = test_db.of_scene() {
-    expect db.execute("update stopped_clock set moment = {to}") == 1
-  }
-}
-
-// Keeps the locks that `query` takes, so that a request which needs one stops partway through.
-pub fn hold_locks(query: Sql, duration: Duration) {
-  end = Clock.monotonic() + duration
-  with db.Pool = db.new_pool(), db.Db = test_db.of_scene() {
-    db.read_committed(tx => {
-      _ = tx.execute_and_count(db.unchecked(query))
-
-      // A transaction can't sleep, but each statement takes a little of the scene's time.
-      while Clock.monotonic() < end { _ = tx.one<Int>("select 1") }
-    })
-  }
-}
+pub fn set_clock(to: Moment) { other_program.send("update stopped_clock set moment = {to}") }
 
 pub fn moment(timestamp: Str) -> Moment {
   time.parse(timestamp) else panic("that's not a timestamp")
@@ -239,9 +223,9 @@ pub fn during_a_run(
   waiting: concurrent fn() -> List<Reply>,
   others: concurrent fn(),
 ) -> List<Reply> {
-  for statement in stop_runs { hold_locks(statement, 0s) }
+  for statement in stop_runs { other_program.send(statement) }
   (_, run, replies, _) = tasks.all(
-    () => hold_locks("select pg_advisory_xact_lock(1)", 2s),
+    () => other_program.read_committed(["select pg_advisory_xact_lock(1)"], open_for: 2s),
     () => {
       scenarios.wait(100ms)
       pay_out("slow", 1_000_000)

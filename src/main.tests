@@ -5,8 +5,8 @@ import tasks
 import server/access_test { Customer }
 import server/request_search
 import server/scenarios { Call, Reply, TestClient }
-import server/test_db
 import ./helpers { add_chain, admin, buy, hire, refund, set_plan, shares, with_server }
+import ./other_program
 import ./rewards { Terms }
 
 with scenarios
@@ -238,14 +238,7 @@ fn takes_turns(request: Call) -> Bool {
 
 // Has the turn to pay for a time, as another copy of the server would.
 fn keep_the_turn(duration: Duration) {
-  var other = test_db.of_scene()
-  other.idle_transaction_timeout = none
-  with db.Pool = db.new_pool(), db.Db = other {
-    db.transaction_no_retry(tx => {
-      _ = tx.execute_and_count("select take_turn_to_pay()")
-      scenarios.wait(duration)
-    })
-  }
+  other_program.serializable(["select take_turn_to_pay()"], () => scenarios.wait(duration))
 }
 
 // A server has 16 connections to the database and 512 slots for requests, and gives each 30 s.

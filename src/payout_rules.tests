@@ -2,14 +2,13 @@
 import keys { KeyChecks }
 import sql
 import tasks
-import server/db { Tx }
-import server/row
 import server/scenarios
 import server/test_db
 import ./helpers {
   admin, ann, balances, bo, cy, lines, noon, paid, pay_out, refund, released_at_once, send_back,
   set_clock, settle, with_purchase,
 }
+import ./other_program
 
 with scenarios
 with Keys, KeyChecks = helpers.fake_keys()
@@ -27,37 +26,33 @@ data Payout {
 }
 
 // `public.now()` is the scene's stopped clock.
-fn add(edit tx: Tx, payout: Payout) {
-  run_id = payout.run_id else row.required(tx.execute_one<Int>("""
+fn Payout.inserts(self) -> List<Sql> {
+  run: Sql = """
     insert into payout_run (reference, minimum_cents, posted_at)
-    values ('other ' || (select count(*) from payout_run), 1, public.now()) returning id
-    """))
-  _ = tx.execute_and_count("""
+    values ('other ' || (select count(*) from payout_run), 1, public.now())
+    """
+  payout: Sql = """
     insert into payout (run_id, paid_at, customer_id, number, cents, returned_at)
-    select id, posted_at, {payout.customer_id}, {payout.number}, {payout.cents},
-      case when {payout.is_returned} then posted_at end
-    from payout_run where id = {run_id}
-    """)
+    select id, posted_at, {@customer_id}, {@number}, {@cents},
+      case when {@is_returned} then posted_at end
+    from payout_run where id = coalesce({@run_id}, (select max(id) from payout_run))
+    """
+  if @run_id is none { [run, payout] } else { [payout] }
 }
 
 // Adds a payout after `meanwhile`, which a serializable transaction has begun too early to see.
 // Returns false if one of the database's rules refuses it.
 fn is_accepted_after(level: Level, payout: Payout, meanwhile: fn()) -> Bool {
-  with db.Pool = db.new_pool(), db.Db = test_db.of_scene() {
-    match level {
-      :serializable => db.transaction_no_retry(tx => {
-        _ = tx.one<Int>("select count(*) from reward")
-        meanwhile()
-        add(edit tx, payout)
-      })
-      :read_committed => {
-        meanwhile()
-        db.read_committed(tx => add(edit tx, payout))
-      }
-    } catch e {
-      expect e.code == "23R01"
-      return false
+  match level {
+    :serializable =>
+      other_program.serializable(["select count(*) from reward"], meanwhile, payout.inserts())
+    :read_committed => {
+      meanwhile()
+      other_program.read_committed(payout.inserts())
     }
+  } catch e {
+    expect e.code == "23R01"
+    return false
   }
 
   true
@@ -119,13 +114,8 @@ test "a payout that's added to an earlier run can't take what a later one has pa
 test "two programs can't pay the same cents at once, in two earlier runs" {
   with_purchase(released_at_once, () => {
     _ = (pay_out("a", 1000), pay_out("b", 1000))
-    first: Sql = """
-      insert into payout (run_id, paid_at, customer_id, number, cents)
-      values (1, public.now(), {bo}, 1, 500)
-      """
-
     (_, is_second_accepted) = tasks.all(
-      () => helpers.hold_locks(first, 1s),
+      () => other_program.read_committed(Payout { run_id: 1 }.inserts(), open_for: 1s),
       () => {
         scenarios.wait(300ms)
         is_accepted(:read_committed, Payout { number: 2, run_id: 2 })

@@ -6,6 +6,7 @@ import ./helpers {
   admin, ann, balances, bo, buy, cy, lines, moment, noon, paid, pay_out, refund, released_at_once,
   send_back, set_clock, settle, shares, usual_terms, with_purchase,
 }
+import ./other_program
 import ./rewards { Terms }
 
 with scenarios
@@ -239,7 +240,7 @@ fn overlap(
   second: concurrent fn() -> Reply,
 ) -> (Reply, Reply) {
   (_, early, late) = tasks.all(
-    () => helpers.hold_locks(query, 1s),
+    () => other_program.read_committed([query], open_for: 1s),
     () => {
       scenarios.wait(100ms)
       first()

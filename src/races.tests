@@ -7,6 +7,7 @@ import server/scenarios
 import server/test_db
 import ./helpers
 import ./model { Action, Answer, Model }
+import ./other_program
 
 with scenarios
 with Keys, KeyChecks = helpers.fake_keys()
@@ -105,7 +106,10 @@ test "a settlement races a pause and a return" {
 // before it can be saved. A lock on Ed's row holds it there.
 fn interrupt(start: Model, others: [Action]) -> List<Answer> {
   (_, bought, answers) = tasks.all(
-    () => helpers.hold_locks("select id from customer where id = 5 for update", 1s),
+    () => other_program.read_committed(
+      ["select id from customer where id = 5 for update"],
+      open_for: 1s,
+    ),
     () => {
       scenarios.wait(100ms)
       start.send("race 0", purchase)
