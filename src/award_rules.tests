@@ -2,12 +2,14 @@
 import keys { KeyChecks }
 import sql
 import server/scenarios
-import ./helpers { add_chain, set_plan, usual_terms, with_server }
+import ./helpers { moment, noon, set_clock, set_plan, usual_terms, with_chain }
 import ./other_program
 import ./rewards { Terms }
 
 with scenarios
 with Keys, KeyChecks = helpers.fake_keys()
+
+const names: [Str] = ["Ann", "Bo", "Cy", "Di"]
 
 data Award { customer_id: Int, level: Int, cents: Int }
 
@@ -56,16 +58,8 @@ fn expect_refused(rule: Str, sale: Sale, settings: [Sql] = []) {
   expect save(sale, settings) fails e and "{e}".contains(rule)
 }
 
-fn with_chain(terms: Terms, scene: fn()) {
-  with_server(() => {
-    set_plan(terms)
-    _ = add_chain(["Ann", "Bo", "Cy", "Di"])
-    scene()
-  })
-}
-
 test "a saved purchase has its plan's pool, to the cent" {
-  with_chain(usual_terms, () => {
+  with_chain(usual_terms, names, () => {
     for (cents, pool_cents) in [(10_000, 1000), (19, 1), (50_010, 5000)] {
       expect_refused("pool_follows_plan", Sale { cents, pool_cents: pool_cents + 1 })
       expect_refused("pool_follows_plan", Sale { cents, pool_cents: pool_cents - 1 })
@@ -75,7 +69,7 @@ test "a saved purchase has its plan's pool, to the cent" {
 }
 
 test "a saved purchase's refund period starts now, and is as long as its plan says" {
-  with_chain(usual_terms, () => {
+  with_chain(usual_terms, names, () => {
     for period in [0s, 24h * 30 - 1us, 24h * 30 + 1us] {
       expect_refused("refund_period_follows_plan", Sale { period })
     }
@@ -86,7 +80,7 @@ test "a saved purchase's refund period starts now, and is as long as its plan sa
 }
 
 test "a saved purchase can't name a plan that has been replaced" {
-  with_chain(usual_terms, () => {
+  with_chain(usual_terms, names, () => {
     set_plan(Terms { ..usual_terms, pool_bps: 0 })
     expect_refused("plan_is_in_force", Sale {})
     save(Sale { plan_id: 2, pool_cents: 0 })
@@ -94,7 +88,7 @@ test "a saved purchase can't name a plan that has been replaced" {
 }
 
 test "a saved reward goes to the active customer at its level, and to nobody else" {
-  with_chain(usual_terms, () => {
+  with_chain(usual_terms, names, () => {
     stranger = helpers.enroll("Ed", 4)
     expect_refused("buyer_earns_nothing", awarding([(4, 1, 500)]))
     expect_refused("earner_is_at_level", awarding([(stranger, 1, 500)]))
@@ -112,18 +106,19 @@ test "a saved reward goes to the active customer at its level, and to nobody els
 }
 
 test "a saved reward is at most its level's share, and comes with its purchase" {
-  with_chain(Terms { ..usual_terms, level_bps: [5000, 3000] }, () => {
+  with_chain(Terms { ..usual_terms, level_bps: [5000, 3000] }, names, () => {
     expect_refused("reward_fits_share", awarding([(3, 1, 501)]))
     expect_refused("reward_fits_share", awarding([(1, 3, 1)]))
     save(awarding([(3, 1, 500)]))
 
+    set_clock(noon("03-01") + 1us)
     late = Award { customer_id: 2, level: 2, cents: 300 }
     other_program.expect_refused("reward_comes_with_purchase", late.insert())
   })
 }
 
 test "a saved reward can fill its customer's cap, and can't pass it" {
-  with_chain(Terms { ..usual_terms, monthly_cap_cents: 700 }, () => {
+  with_chain(Terms { ..usual_terms, monthly_cap_cents: 700 }, names, () => {
     _ = helpers.buy("p1", 4)
     expect_refused("reward_fits_cap", awarding([(3, 1, 201)]))
     save(awarding([(3, 1, 200)]))
@@ -133,16 +128,16 @@ test "a saved reward can fill its customer's cap, and can't pass it" {
     save(awarding([(3, 1, 50)]))
 
     // It's already April where this writer is, but the month goes by UTC.
-    helpers.skip_to("2027-03-31T23:59:00Z")
+    set_clock(moment("2027-03-31T23:59:00Z"))
     expect_refused("reward_fits_cap", awarding([(3, 1, 1)]), ["set local time zone 'Asia/Tokyo'"])
 
-    helpers.skip_to("2027-04-01T00:00:00Z")
+    set_clock(moment("2027-04-01T00:00:00Z"))
     save(awarding([(3, 1, 500)]))
   })
 }
 
 test "a reward can't be saved at a level of isolation that could race past a cap" {
-  with_chain(usual_terms, () => {
+  with_chain(usual_terms, names, () => {
     expect other_program.read_committed(awarding([(3, 1, 500)]).inserts()) fails e
       and "{e}".contains("awards_are_serializable")
   })

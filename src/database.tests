@@ -2,22 +2,12 @@ import keys { KeyChecks }
 import sql
 import server/scenarios
 import server/test_db
-import ./helpers { with_server }
+import ./helpers { noon, set_clock, with_refunded_purchase, with_server }
 import ./main
 import ./other_program { expect_refused, send }
 
 with scenarios
 with Keys, KeyChecks = helpers.fake_keys()
-
-// Cy's purchase gave 500 cents to Bo and 300 to Ann, and half of it has been refunded.
-fn with_refunded_purchase(scene: fn()) {
-  with_server(() => {
-    helpers.set_plan()
-    _ = helpers.add_chain(["Ann", "Bo", "Cy"])
-    _ = (helpers.buy("p1", 3), helpers.refund("r1", 1, 5000))
-    scene()
-  })
-}
 
 test "the database refuses a write that breaks a rule, whoever sends it" {
   with_refunded_purchase(() => {
@@ -100,20 +90,21 @@ fn pay(customer_id: Int, cents: Int, settles: Int? = none) {
 test "the database refuses a payout that's held, refunded or already paid" {
   with_refunded_purchase(() => {
     expect pay(2, 1) fails e and "{e}".contains("payout_was_owed")
-    helpers.skip_to("2027-04-01T00:00:00Z")
+    set_clock(noon("04-01"))
     expect pay(2, 251) fails e and "{e}".contains("payout_was_owed")
     expect pay(3, 1) fails e and "{e}".contains("payout_was_owed")
     expect pay(99, 1) fails e and "{e}".contains("payout_was_owed")
     pay(2, 250)
     expect pay(2, 1) fails e and "{e}".contains("payout_was_owed")
     send("update payout set returned_at = now()")
+    set_clock(noon("04-02"))
     pay(2, 250)
   })
 }
 
 test "the database refuses a settlement that pays someone else, or changes its customer" {
   with_refunded_purchase(() => {
-    helpers.skip_to("2027-04-01T00:00:00Z")
+    set_clock(noon("04-01"))
     expect pay(1, 150, settles: 2) fails e and "{e}".contains("settlement_pays_its_customer")
     pay(1, 150, settles: 1)
     id = helpers.settle("a", 2).int_at("id")
@@ -124,7 +115,7 @@ test "the database refuses a settlement that pays someone else, or changes its c
 
 test "runs, payouts and returns can't be rewritten or deleted" {
   with_refunded_purchase(() => {
-    helpers.skip_to("2027-04-01T00:00:00Z")
+    set_clock(noon("04-01"))
     _ = (helpers.pay_out("a"), helpers.pay_out("b"), helpers.send_back(1))
     expect_refused("run_stays_as_posted", "update payout_run set reference = 'free' where id = 1")
     expect_refused("run_stays_as_posted", "update payout_run set total_cents = 0")

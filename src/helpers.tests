@@ -94,6 +94,8 @@ pub const usual_terms = Terms {
   refund_days: 30,
 }
 
+pub const released_at_once = Terms { ..usual_terms, refund_days: 0 }
+
 pub fn set_plan(terms: Terms = usual_terms) {
   expect admin().post("/plans", json.encode(terms)).status() == 201
 }
@@ -162,7 +164,7 @@ pub fn as_customer(name: Str, id: Int) -> TestClient {
   with_token(name, admin().post("/customers/{id}/token", "").text_at("token"))
 }
 
-// ## Scenes about paying out
+// ## Scenes that begin with customers
 
 pub const ann = 1
 pub const bo = 2
@@ -171,18 +173,33 @@ pub const cy = 3
 // Takes a month and a day of 2027, such as "03-31".
 pub fn noon(day: Str) -> Moment { moment("2027-{day}T12:00:00Z") }
 
-// Ann invited Bo, who invited Cy. His purchase on 1 March awards Bo 500 and Ann 300.
-pub fn with_purchase(terms: Terms, scene: fn()) {
+// Each of `names` invited the next, and the clock stands at noon on 1 March.
+pub fn with_chain(terms: Terms, names: [Str], scene: fn()) {
   with_stopped_clock(() => {
     set_plan(terms)
-    _ = add_chain(["Ann", "Bo", "Cy"])
+    _ = add_chain(names)
     set_clock(noon("03-01"))
+    scene()
+  })
+}
+
+// Ann invited Bo, who invited Cy. His purchase awards Bo 500 and Ann 300.
+pub fn with_purchase(terms: Terms, scene: fn()) {
+  with_chain(terms, ["Ann", "Bo", "Cy"], () => {
     expect shares(buy("p1", cy)) == [(bo, 500), (ann, 300)]
     scene()
   })
 }
 
-pub const released_at_once = Terms { ..usual_terms, refund_days: 0 }
+// Half of that purchase has been refunded, and the rest is held until 31 March.
+pub fn with_refunded_purchase(scene: fn()) {
+  with_purchase(usual_terms, () => {
+    expect refund("r1", 1, 5000).status() == 201
+    scene()
+  })
+}
+
+// ## Paying out
 
 // Returns the customer, the number and the cents of each of a run's payouts.
 pub fn paid(run: Reply) -> List<(Int, Int, Int)> {

@@ -7,7 +7,6 @@ import server/request_search
 import server/scenarios { Call, Reply, TestClient }
 import ./helpers { add_chain, admin, buy, hire, refund, set_plan, shares, with_server }
 import ./other_program
-import ./rewards { Terms }
 
 with scenarios
 with Keys, KeyChecks = helpers.fake_keys()
@@ -271,7 +270,7 @@ test "only runs and settlements wait for a run, however many they are and howeve
 // the reward was paid out and returned twice, and then settled, so the next customer's runs have
 // nothing to pay.
 fn set_up_customer(name: Str) -> Customer {
-  set_plan(Terms { ..helpers.usual_terms, refund_days: 0 })
+  set_plan(helpers.released_at_once)
   chain = add_chain([name, "{name}'s friend"])
   purchase_id = buy("{name}'s purchase", chain[1]).int_at("id")
   _ = refund("{name}'s refund", purchase_id, 1000)

@@ -4,12 +4,16 @@ import sql
 import server/db { Tx }
 import server/test_db
 
+// So that `now()` is the server's, even if the scene has stopped that clock.
+const share_the_clock: Sql = "set local search_path = public, pg_catalog"
+
 // Sends `first` and then `rest` in one transaction, which stays open during `meanwhile`.
 pub fn serializable(first: [Sql], meanwhile: fn() = do_nothing, rest: [Sql] = []) {
   var connection = test_db.of_scene()
   connection.idle_transaction_timeout = none
   with db.Pool = db.new_pool(), db.Db = connection {
     db.transaction_no_retry(tx => {
+      tx.execute(db.unchecked(share_the_clock))
       send_each(edit tx, first)
       meanwhile()
       send_each(edit tx, rest)
@@ -22,6 +26,7 @@ pub fn read_committed(statements: [Sql], open_for: Duration = 0s) {
   end = Clock.monotonic() + open_for
   with db.Pool = db.new_pool(), db.Db = test_db.of_scene() {
     db.read_committed(tx => {
+      tx.execute(db.unchecked(share_the_clock))
       send_each(edit tx, statements)
 
       // This transaction can't sleep, but each statement takes a little of the scene's time.

@@ -25,11 +25,10 @@ data Payout {
   run_id: Int? = none,
 }
 
-// `public.now()` is the scene's stopped clock.
 fn Payout.inserts(self) -> List<Sql> {
   run: Sql = """
     insert into payout_run (reference, minimum_cents, posted_at)
-    values ('other ' || (select count(*) from payout_run), 1, public.now())
+    values ('other ' || (select count(*) from payout_run), 1, now())
     """
   payout: Sql = """
     insert into payout (run_id, paid_at, customer_id, number, cents, returned_at)

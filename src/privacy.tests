@@ -3,7 +3,6 @@ import keys { KeyChecks }
 import server/scenarios { Reply }
 import server/two_worlds
 import ./helpers { add_chain, as_customer, buy, enroll, moment, refund, set_clock, set_plan }
-import ./rewards { Terms }
 
 with scenarios
 with Keys, KeyChecks = helpers.fake_keys()
@@ -53,7 +52,7 @@ test "equal rewards give equal statements, whoever bought, for how much, and wha
 
 test "equal payouts give equal statements, whichever runs made them and whoever else was paid" {
   helpers.with_stopped_clock(() => {
-    set_plan(Terms { ..helpers.usual_terms, refund_days: 0 })
+    set_plan(helpers.released_at_once)
     (ann, bo) = (enroll("Ann"), enroll("Bo"))
     for at, earner in [ann, bo] {
       _ = buy_and_refund("invoice {at}", enroll("Friend", earner))
@@ -69,7 +68,7 @@ test "equal payouts give equal statements, whichever runs made them and whoever 
 test "no route tells a customer what another has earned or been paid" {
   set_time_limit(5m)
   two_worlds.run(helpers.with_server, worlds => {
-    set_plan(Terms { ..helpers.usual_terms, refund_days: 0 })
+    set_plan(helpers.released_at_once)
     _ = add_chain(["Ann", "Bo", "Cy"])
     (ann, bo) = (as_customer("ann", 1), as_customer("bo", 2))
 

@@ -107,7 +107,7 @@ test "each month opens as the last one closed, and a late refund doesn't rewrite
 
 test "lines come in pages, in the order that they happened" {
   with_server(() => {
-    set_plan(Terms { ..usual_terms, refund_days: 0 })
+    set_plan(helpers.released_at_once)
     _ = add_chain(["Ann", "Bo"])
     _ = buy("p1", 2)
     scenarios.move_clock(-1h)
@@ -150,7 +150,7 @@ test "a payout lowers what's owed but not what's released, and a late refund lea
 
 test "at one moment, a payout comes after what it pays and before a refund that it missed" {
   with_stopped_clock(() => {
-    set_plan(Terms { ..usual_terms, refund_days: 0 })
+    set_plan(helpers.released_at_once)
     _ = add_chain(["Ann", "Bo"])
     _ = (buy("p1", 2), helpers.pay_out("a"), helpers.send_back(1), helpers.pay_out("b"))
     _ = refund("r1", 1, 2000)
