@@ -1,3 +1,6 @@
+// These change saved rows as another program could, and open the databases of earlier releases.
+// award_rules.tests has the rules for new rewards, and payout_rules.tests those for runs and
+// payouts.
 import keys { KeyChecks }
 import sql
 import server/scenarios
@@ -71,58 +74,6 @@ test "what has been saved can't be deleted" {
         """,
     )
     expect send("truncate plan cascade") fails e and e.code == "55000"
-  })
-}
-
-// Adds a run, or a settlement of the customer `settles`, and has it pay a customer.
-fn pay(customer_id: Int, cents: Int, settles: Int? = none) {
-  statement: Sql = """
-    with run as (
-      insert into payout_run (reference, minimum_cents, posted_at, customer_id)
-      values ('direct ' || (select count(*) from payout_run), 1, now(), {settles}) returning *)
-    insert into payout (run_id, paid_at, customer_id, number, cents)
-    select id, posted_at, {customer_id}, id, {cents} from run
-    """
-
-  other_program.read_committed([statement])
-}
-
-test "the database refuses a payout that's held, refunded or already paid" {
-  with_refunded_purchase(() => {
-    expect pay(2, 1) fails e and "{e}".contains("payout_was_owed")
-    set_clock(noon("04-01"))
-    expect pay(2, 251) fails e and "{e}".contains("payout_was_owed")
-    expect pay(3, 1) fails e and "{e}".contains("payout_was_owed")
-    expect pay(99, 1) fails e and "{e}".contains("payout_was_owed")
-    pay(2, 250)
-    expect pay(2, 1) fails e and "{e}".contains("payout_was_owed")
-    send("update payout set returned_at = now()")
-    set_clock(noon("04-02"))
-    pay(2, 250)
-  })
-}
-
-test "the database refuses a settlement that pays someone else, or changes its customer" {
-  with_refunded_purchase(() => {
-    set_clock(noon("04-01"))
-    expect pay(1, 150, settles: 2) fails e and "{e}".contains("settlement_pays_its_customer")
-    pay(1, 150, settles: 1)
-    id = helpers.settle("a", 2).int_at("id")
-    expect_refused("run_keeps_customer", "update payout_run set customer_id = 1 where id = {id}")
-    expect_refused("run_keeps_customer", "update payout_run set customer_id = null where id = {id}")
-  })
-}
-
-test "runs, payouts and returns can't be rewritten or deleted" {
-  with_refunded_purchase(() => {
-    set_clock(noon("04-01"))
-    _ = (helpers.pay_out("a"), helpers.pay_out("b"), helpers.send_back(1))
-    expect_refused("run_stays_as_posted", "update payout_run set reference = 'free' where id = 1")
-    expect_refused("run_stays_as_posted", "update payout_run set total_cents = 0")
-    expect_refused("payout_is_only_returned", "update payout set cents = 1 where id = 2")
-    expect_refused("payout_is_only_returned", "update payout set returned_at = null where id = 1")
-    expect_refused("run_is_kept", "delete from payout_run where id = 2")
-    expect_refused("payout_is_kept", "delete from payout")
   })
 }
 

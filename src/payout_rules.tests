@@ -1,4 +1,5 @@
-// These add payouts as another program could, while the server goes on with its own work.
+// These add and change payouts as another program could, while the server goes on with its own
+// work.
 import keys { KeyChecks }
 import sql
 import tasks
@@ -6,9 +7,9 @@ import server/scenarios
 import server/test_db
 import ./helpers {
   admin, ann, balances, bo, cy, lines, noon, paid, pay_out, refund, released_at_once, send_back,
-  set_clock, settle, with_purchase,
+  set_clock, settle, with_purchase, with_refunded_purchase,
 }
-import ./other_program
+import ./other_program { expect_refused }
 
 with scenarios
 with Keys, KeyChecks = helpers.fake_keys()
@@ -23,12 +24,13 @@ data Payout {
   cents: Int = 500,
   is_returned: Bool = false,
   run_id: Int? = none,
+  settles: Int? = none,  // the customer of the new run, if it's a settlement
 }
 
 fn Payout.inserts(self) -> List<Sql> {
   run: Sql = """
-    insert into payout_run (reference, minimum_cents, posted_at)
-    values ('other ' || (select count(*) from payout_run), 1, now())
+    insert into payout_run (reference, minimum_cents, posted_at, customer_id)
+    values ('other ' || (select count(*) from payout_run), 1, now(), {@settles})
     """
   payout: Sql = """
     insert into payout (run_id, paid_at, customer_id, number, cents, returned_at)
@@ -39,6 +41,12 @@ fn Payout.inserts(self) -> List<Sql> {
   if @run_id is none { [run, payout] } else { [payout] }
 }
 
+fn pay(payout: Payout) { other_program.read_committed(payout.inserts()) }
+
+fn expect_not_paid(rule: Str, payout: Payout) {
+  expect pay(payout) fails e and "{e}".contains(rule)
+}
+
 // Adds a payout after `meanwhile`, which a serializable transaction has begun too early to see.
 // Returns false if one of the database's rules refuses it.
 fn is_accepted_after(level: Level, payout: Payout, meanwhile: fn()) -> Bool {
@@ -47,7 +55,7 @@ fn is_accepted_after(level: Level, payout: Payout, meanwhile: fn()) -> Bool {
       other_program.serializable(["select count(*) from reward"], meanwhile, payout.inserts())
     :read_committed => {
       meanwhile()
-      other_program.read_committed(payout.inserts())
+      pay(payout)
     }
   } catch e {
     expect e.code == "23R01"
@@ -59,6 +67,46 @@ fn is_accepted_after(level: Level, payout: Payout, meanwhile: fn()) -> Bool {
 
 fn is_accepted(level: Level, payout: Payout) -> Bool {
   is_accepted_after(level, payout, () => {})
+}
+
+test "the database refuses a payout that's held, refunded or already paid" {
+  with_refunded_purchase(() => {
+    expect_not_paid("payout_was_owed", Payout { cents: 1 })
+    set_clock(noon("04-01"))
+    expect_not_paid("payout_was_owed", Payout { cents: 251 })
+    expect_not_paid("payout_was_owed", Payout { customer_id: cy, cents: 1 })
+    expect_not_paid("payout_was_owed", Payout { customer_id: 99, cents: 1 })
+    pay(Payout { cents: 250 })
+    expect_not_paid("payout_was_owed", Payout { number: 2, cents: 1 })
+    other_program.send("update payout set returned_at = now()")
+    set_clock(noon("04-02"))
+    pay(Payout { number: 2, cents: 250 })
+  })
+}
+
+test "the database refuses a settlement that pays someone else, or changes its customer" {
+  with_refunded_purchase(() => {
+    set_clock(noon("04-01"))
+    to_ann = Payout { customer_id: ann, cents: 150, settles: ann }
+    expect_not_paid("settlement_pays_its_customer", Payout { ..to_ann, settles: bo })
+    pay(to_ann)
+    id = settle("a", bo).int_at("id")
+    expect_refused("run_keeps_customer", "update payout_run set customer_id = 1 where id = {id}")
+    expect_refused("run_keeps_customer", "update payout_run set customer_id = null where id = {id}")
+  })
+}
+
+test "runs, payouts and returns can't be rewritten or deleted" {
+  with_refunded_purchase(() => {
+    set_clock(noon("04-01"))
+    _ = (pay_out("a"), pay_out("b"), send_back(1))
+    expect_refused("run_stays_as_posted", "update payout_run set reference = 'free' where id = 1")
+    expect_refused("run_stays_as_posted", "update payout_run set total_cents = 0")
+    expect_refused("payout_is_only_returned", "update payout set cents = 1 where id = 2")
+    expect_refused("payout_is_only_returned", "update payout set returned_at = null where id = 1")
+    expect_refused("run_is_kept", "delete from payout_run where id = 2")
+    expect_refused("payout_is_kept", "delete from payout")
+  })
 }
 
 test "another program can't pay what the server has settled since it began" {
