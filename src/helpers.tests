@@ -225,6 +225,30 @@ pub fn balances() -> (List<(Int, Int, Int)>, [Int; 3]) {
   (listed, [reply.int_at("held_cents"), reply.int_at("owed_cents"), reply.int_at("debt_cents")])
 }
 
+// ## Overlaps
+
+// Calls `first`, which stops at what `lock` has locked, and calls `second` in the meantime.
+pub fn overlap<A, B>(
+  lock: Sql,
+  first: concurrent fn() -> A,
+  second: concurrent fn() -> B,
+  locked_for: Duration = 1s,
+) -> (A, B) {
+  (_, early, late) = tasks.all(
+    () => other_program.read_committed([lock], open_for: locked_for),
+    () => {
+      scenarios.wait(100ms)
+      first()
+    },
+    () => {
+      scenarios.wait(300ms)
+      second()
+    },
+  )
+
+  (early, late)
+}
+
 // Stops a run at its last statement, when it has all of its locks, for as long as lock 1 is held.
 const stop_runs: List<Sql> = [
   """
@@ -240,22 +264,16 @@ pub fn during_a_run(
   waiting: concurrent fn() -> List<Reply>,
   others: concurrent fn(),
 ) -> List<Reply> {
-  for statement in stop_runs { other_program.send(statement) }
-  (_, run, replies, _) = tasks.all(
-    () => other_program.read_committed(["select pg_advisory_xact_lock(1)"], open_for: 2s),
-    () => {
-      scenarios.wait(100ms)
-      pay_out("slow", 1_000_000)
-    },
-    () => {
-      scenarios.wait(300ms)
-      waiting()
-    },
-    () => {
-      scenarios.wait(800ms)
+  other_program.serializable(stop_runs)
+  (run, (replies, _)) = overlap(
+    "select pg_advisory_xact_lock(1)",
+    () => pay_out("slow", 1_000_000),
+    () => tasks.all(waiting, () => {
+      scenarios.wait(500ms)
       others()
       expect test_db.rows("select id from payout_run where reference = 'slow'").is_empty()
-    },
+    }),
+    locked_for: 2s,
   )
 
   expect paid(run).is_empty()

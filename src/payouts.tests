@@ -3,10 +3,9 @@ import tasks
 import server/scenarios { Reply }
 import server/test_db
 import ./helpers {
-  admin, ann, balances, bo, buy, cy, lines, moment, noon, paid, pay_out, refund, released_at_once,
-  send_back, set_clock, settle, shares, usual_terms, with_purchase,
+  admin, ann, balances, bo, buy, cy, lines, moment, noon, overlap, paid, pay_out, refund,
+  released_at_once, send_back, set_clock, settle, shares, usual_terms, with_purchase,
 }
-import ./other_program
 import ./rewards { Terms }
 
 with scenarios
@@ -232,27 +231,6 @@ test "a return's body is read before its payout is looked for" {
 }
 
 // ## Runs that overlap other writes
-
-// Sends `first`, which stops at what `query` locks, and sends `second` in the meantime.
-fn overlap(
-  query: Sql,
-  first: concurrent fn() -> Reply,
-  second: concurrent fn() -> Reply,
-) -> (Reply, Reply) {
-  (_, early, late) = tasks.all(
-    () => other_program.read_committed([query], open_for: 1s),
-    () => {
-      scenarios.wait(100ms)
-      first()
-    },
-    () => {
-      scenarios.wait(300ms)
-      second()
-    },
-  )
-
-  (early, late)
-}
 
 // Overlaps a refund from just before the release with a run from just after it.
 fn overlap_release(query: Sql) -> (Reply, Reply) {

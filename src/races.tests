@@ -7,7 +7,6 @@ import server/scenarios
 import server/test_db
 import ./helpers
 import ./model { Action, Answer, Model }
-import ./other_program
 
 with scenarios
 with Keys, KeyChecks = helpers.fake_keys()
@@ -105,17 +104,10 @@ test "a settlement races a pause and a return" {
 // Sends Ed's purchase, and takes the other actions after it has read the plan and the chain, but
 // before it can be saved. A lock on Ed's row holds it there.
 fn interrupt(start: Model, others: [Action]) -> List<Answer> {
-  (_, bought, answers) = tasks.all(
-    () => other_program.read_committed(
-      ["select id from customer where id = 5 for update"],
-      open_for: 1s,
-    ),
+  (bought, answers) = helpers.overlap(
+    "select id from customer where id = 5 for update",
+    () => start.send("race 0", purchase),
     () => {
-      scenarios.wait(100ms)
-      start.send("race 0", purchase)
-    },
-    () => {
-      scenarios.wait(300ms)
       answers = List.filled_by(others.size, at => start.send("race {at + 1}", others[at]))
       expect test_db.rows("select id from purchase where reference = 'race 0'").is_empty()
       answers
