@@ -38,3 +38,13 @@ test "a key lasts about a day" {
     expect sender.post("/customers", di).int_at("id") == 2
   })
 }
+
+test "a write that's sent again under a new token isn't done twice" {
+  with_server(() => {
+    bea = hire("Bea", "billing")
+    first = bea.with_header("idempotency-key", "ann").post("/customers", `{"name":"Ann"}`)
+    renewed = helpers.with_token("Bea", admin().post("/staff/1/token", "").text_at("token"))
+    again = renewed.with_header("idempotency-key", "ann").post("/customers", `{"name":"Ann"}`)
+    expect first.status() == 201 and again.body == first.body
+  })
+}

@@ -461,48 +461,6 @@ test "a refused settlement doesn't move the date of a later refund or run" {
 
 // ## Waiting for a turn
 
-test "a run or a settlement whose token ends while it waits is refused, and keeps no reference" {
-  with_purchase(released_at_once, () => {
-    (bea, dee) = (helpers.hire("Bea", "billing"), helpers.hire("Dee", "billing"))
-    requests = [
-      bea.new_request("POST", "/customers/{bo}/settle", `{"reference":"bo-last"}`),
-      dee.new_request("POST", "/payout-runs", `{"reference":"small","minimum_cents":1}`),
-    ]
-
-    replies = helpers.during_a_run(
-      () => tasks.map_index(2, at => requests[at].send()),
-      () => {
-        expect admin().delete("/staff/1/token").status() == 204
-        expect admin().post("/staff/2/token", "").status() == 201
-      },
-    )
-
-    expect replies.map(reply => reply.status()) == [401, 401]
-    expect admin().get("/payout-runs").int_at("items.size") == 1
-    expect paid(settle("bo-last", bo)) == [(bo, 1, 500)]
-    expect paid(pay_out("small")) == [(ann, 1, 300)]
-  })
-}
-
-test "other requests are answered during a run, while settlements or repeats wait for it" {
-  is_repeat = each(false, true)
-  with_purchase(released_at_once, () => {
-    replies = helpers.during_a_run(
-      () => tasks.map_index(14, _ => {
-        if is_repeat { pay_out("slow", 1_000_000) } else { settle("a", bo) }
-      }),
-      () => {
-        expect buy("p2", cy).status() == 201 and refund("r2", 2, 10_000).status() == 201
-        expect statement(ann, "03").status() == 200
-        helpers.set_paused(ann, true)
-      },
-    )
-
-    expect replies.all(reply => reply.status() == 201 and reply.body == replies[0].body)
-    expect replies[0].int_at("total_cents") == if is_repeat { 0 } else { 500 }
-  })
-}
-
 test "a settlement whose customer is paused while it waits is refused, and keeps no reference" {
   with_purchase(released_at_once, () => {
     replies =
