@@ -2,10 +2,9 @@
 import keys { KeyChecks }
 import tasks
 import server/scenarios { Call, Reply }
-import ./helpers {
-  admin, ann, bo, hire, paid, pay_out, released_at_once, settle, with_purchase, with_server,
-}
-import ./routes { with_requests }
+import server/test_db
+import ./helpers { admin, ann, hire, paid, pay_out, settle, with_server }
+import ./routes { Caller, takes_turns, with_requests }
 
 with scenarios
 with Keys, KeyChecks = helpers.fake_keys()
@@ -22,112 +21,73 @@ test "a token stops working once it's replaced or revoked" {
   })
 }
 
-test "a purchase whose body arrives after its sender's token was revoked is refused" {
-  with_server(() => {
-    helpers.set_plan()
-    _ = helpers.add_chain(["Ann", "Bo"])
-    bea = hire("Bea", "billing").with_slow_body(2s)
-    (late, revoked) = tasks.all(
-      () => bea.post("/purchases", `{"reference":"p1","buyer_id":2,"amount_cents":10000}`),
-      () => {
-        scenarios.wait(500ms)
-        admin().delete("/staff/1/token")
-      },
-    )
+type Ending = replaced | revoked
 
-    expect revoked.status() == 204 and late.status() == 401
-    expect admin().get("/purchases/1").status() == 404
-  })
+// Ends every caller's token. A customer's can only be replaced.
+fn end_tokens(ending: Ending) {
+  for caller in Caller.all {
+    if ending == :revoked and caller != :customer {
+      expect admin().delete(caller.token_path).status() == 204
+    } else {
+      expect admin().post(caller.token_path, "").status() == 201
+    }
+  }
 }
 
-test "a repeat whose body arrives after its sender's token has ended gets 401" {
-  ending = each("DELETE", "POST")
-  (path, body) = each(
-    ("/customers", `{"name":"Di"}`),
-    ("/purchases", `{"reference":"p1","buyer_id":2,"amount_cents":10000}`),
-  )
-
-  with_server(() => {
-    helpers.set_plan()
-    _ = helpers.add_chain(["Ann", "Bo"])
-    bea = hire("Bea", "billing").with_header("idempotency-key", "once")
-    first = bea.post(path, body)
-    expect first.status() == 201 and bea.with_slow_body(2s).post(path, body).body == first.body
-
-    (late, _) = tasks.all(
-      () => bea.with_slow_body(2s).post(path, body),
-      () => {
-        scenarios.wait(500ms)
-        admin().call(ending, "/staff/1/token", "")
-      },
-    )
-
-    expect late.status() == 401
-    expect admin().get("/customers").int_at("items.size")
-      == if path == "/customers" { 3 } else { 2 }
-  })
+// Returns every row that a caller could add or change, without the tokens.
+fn saved_rows() -> List<List<Text?>> {
+  test_db.rows("""
+    select (fields - 'token_hash')::text from (
+      select to_jsonb(customer) as fields from customer
+      union all select to_jsonb(plan) from plan
+      union all select to_jsonb(purchase) from purchase
+      union all select to_jsonb(refund) from refund
+      union all select to_jsonb(payout_run) from payout_run
+      union all select to_jsonb(payout) from payout) saved
+    order by 1
+    """)
 }
 
-test "a run or a settlement whose token ends while it waits is refused, and keeps no reference" {
-  with_purchase(released_at_once, () => {
-    (bea, dee) = (helpers.hire("Bea", "billing"), helpers.hire("Dee", "billing"))
-    requests = [
-      bea.new_request("POST", "/customers/{bo}/settle", `{"reference":"bo-last"}`),
-      dee.new_request("POST", "/payout-runs", `{"reference":"small","minimum_cents":1}`),
-    ]
-
-    replies = helpers.during_a_run(
-      () => tasks.map_index(2, at => requests[at].send()),
-      () => {
-        expect admin().delete("/staff/1/token").status() == 204
-        expect admin().post("/staff/2/token", "").status() == 201
-      },
-    )
-
-    expect replies.map(reply => reply.status()) == [401, 401]
-    expect admin().get("/payout-runs").int_at("items.size") == 1
-    expect paid(settle("bo-last", bo)) == [(bo, 1, 500)]
-    expect paid(pay_out("small")) == [(ann, 1, 300)]
-  })
+fn expect_token_ended(reply: Reply) {
+  expect reply.status() == 401 and reply.text_at("code") == "token_ended"
 }
 
-// Begins a request, and holds back the end of its body until the admin has ended its token.
-fn finish_late(request: Call, end_token: Call) -> Reply {
-  (late, ended) = tasks.all(
-    () => Call { ..copy request, send_duration: 2s }.send(),
+// ## While a request is being sent
+
+// Begins all of the requests, and holds back the ends of their bodies until after `meanwhile`.
+fn finish_late(requests: [Call], meanwhile: concurrent fn()) -> List<Reply> {
+  (replies, _) = tasks.all(
+    () => tasks.map_index(
+      requests.size,
+      at => Call { ..copy requests[at], send_duration: 2s }.send(),
+    ),
     () => {
       scenarios.wait(500ms)
-      end_token.send()
+      meanwhile()
     },
   )
 
-  expect ended.status() is 201 | 204
-  late
+  replies
+}
+
+fn expect_refused_late(requests: [Call], ending: Ending) {
+  earlier = saved_rows()
+  for reply in finish_late(requests, () => end_tokens(ending)) { expect_token_ended(reply) }
+  expect saved_rows() == earlier
 }
 
 test "no route serves a request that's finished after its token was replaced or revoked" {
-  with_server(() => {
-    for (caller, _) in routes.add_callers() {
-      token_path = caller.token_path
-      endings: List<Str> = if caller == :customer { ["POST"] } else { ["POST", "DELETE"] }
-      for route in routes.all {
-        if not route.callers.has(caller) { continue }
-        for ending in endings {
-          holder = helpers.with_token(caller.name, admin().post(token_path, "").text_at("token"))
-          request = holder.new_request(route.method, route.path, `{"held":"back"}`)
-          expect finish_late(request, admin().new_request(ending, token_path, "")).status() == 401
-        }
-      }
-    }
-  })
-}
+  ending = each(Ending.all)
+  is_well_formed = each(true, false)
+  with_requests(requests => {
+    // Even a GET needs a body, to have something to hold back.
+    late = requests.map(request => {
+      if is_well_formed and not request.body.is_empty() { return copy request }
+      Call { ..copy request, body: `{"held":"back"}` }
+    })
 
-// Replaces Ann's token, and replaces (POST) or revokes (DELETE) those of the staff.
-fn end_tokens(method: Str) {
-  expect admin().post("/customers/1/token", "").status() == 201
-  for id in 1..=2 {
-    expect admin().call(method, "/staff/{id}/token", "").status() is 201 | 204
-  }
+    expect_refused_late(late, ending)
+  })
 }
 
 fn with_key(request: Call, key: Str) -> Call {
@@ -137,7 +97,7 @@ fn with_key(request: Call, key: Str) -> Call {
 type KeyUse = repeat | other_request | unused | blank
 
 test "a write that's finished after its token has ended gets 401, whatever its idempotency key" {
-  ending = each("POST", "DELETE")
+  ending = each(Ending.all)
   key_use = each(KeyUse.all)
   with_requests(requests => {
     writes = requests.filter(request => request.method != "GET")
@@ -146,29 +106,37 @@ test "a write that's finished after its token has ended gets 401, whatever its i
       expect with_key(write, "key-{at}").send().status() is 200 | 201
     }
 
-    (replies, _) = tasks.all(
-      () => tasks.map_index(writes.size, at => {
-        request = match key_use {
-          :repeat => with_key(writes[at], "key-{at}")
-          :other_request => with_key(writes[at], "key-{(at + 1) % writes.size}")
-          :unused => with_key(writes[at], "new-{at}")
-          :blank => with_key(writes[at], " ")
-        }
+    late = List.filled_by(writes.size, at => match key_use {
+      :repeat => with_key(writes[at], "key-{at}")
+      :other_request => with_key(writes[at], "key-{(at + 1) % writes.size}")
+      :unused => with_key(writes[at], "new-{at}")
+      :blank => with_key(writes[at], " ")
+    })
 
-        Call { ..request, send_duration: 2s }.send()
-      }),
-      () => {
-        scenarios.wait(500ms)
-        end_tokens(ending)
-      },
-    )
-
-    for reply in replies { expect reply.status() == 401 }
+    expect_refused_late(late, ending)
   })
 }
 
+test "a repeat that's as slow, but whose token doesn't end, gets the first reply" {
+  with_requests(requests => {
+    // A token is never stored, so it can't be shown again.
+    writes = requests
+      .filter(request => request.method != "GET" and not request.path.ends_with("/token"))
+      .map(write => with_key(write, write.path))
+    firsts = writes.map(write => write.send())
+    earlier = saved_rows()
+    for at, again in finish_late(writes, () => {}) {
+      expect again.status() is 200 | 201 and again.body == firsts[at].body
+    }
+
+    expect saved_rows() == earlier
+  })
+}
+
+// ## While a request waits for its turn
+
 test "no route serves a request whose token ends while it waits for a run" {
-  ending = each("POST", "DELETE")
+  ending = each(Ending.all)
   is_repeat = each(false, true)
   with_requests(requests => {
     if is_repeat {
@@ -176,17 +144,27 @@ test "no route serves a request whose token ends while it waits for a run" {
     }
 
     runs = admin().get("/payout-runs").int_at("items.size")
-    _ = helpers.during_a_run(
-      () => tasks.map_index(requests.size, at => {
-        sent_at = Clock.monotonic()
-        reply = requests[at].send()
-        has_waited = Clock.monotonic() - sent_at > 1s
-        if has_waited { expect reply.status() == 401 } else { expect reply.status() is 200 | 201 }
-        reply
-      }),
+    replies = helpers.during_a_run(
+      () => tasks.map_index(requests.size, at => requests[at].send()),
       () => end_tokens(ending),
     )
 
+    for at, reply in replies {
+      if takes_turns(requests[at]) {
+        expect_token_ended(reply)
+      } else {
+        expect reply.status() is 200 | 201
+      }
+    }
+
     expect admin().get("/payout-runs").int_at("items.size") == runs + 1
+
+    // They paid nothing, and their references are still free. Ann's payout has been returned, so
+    // she's owed for two purchases. A third, and a refund, have cancelled out.
+    if not is_repeat {
+      expect paid(settle("settlement", ann)) == [(ann, 2, 1000)]
+      _ = helpers.buy("p3", helpers.bo)
+      expect paid(pay_out("run")) == [(ann, 3, 500)]
+    }
   })
 }
