@@ -5,7 +5,6 @@ import keys { FakeKeys }
 import sql
 import tasks
 import time
-import server/db { Schema }
 import server/scenarios { Reply, TestClient, as_user }
 import server/test_db
 import ./database
@@ -151,6 +150,11 @@ pub fn payouts_of(run_id: Int) -> List<Payout> {
     payouts.extend(page.items)
     next = page.next else return payouts
   }
+}
+
+// Takes a month of 2027, such as "03".
+pub fn statement(customer: Int, month: Str) -> Reply {
+  admin().get("/customers/{customer}/statements/2027-{month}")
 }
 
 // Returns the kind and the cents of each of a statement's lines.

@@ -2,9 +2,7 @@
 import keys { KeyChecks }
 import tasks
 import server/scenarios { Call }
-import ./helpers {
-  admin, ann, bo, buy, cy, pay_out, refund, released_at_once, settle, with_purchase,
-}
+import ./helpers { ann, bo, buy, cy, pay_out, refund, released_at_once, settle, with_purchase }
 import ./other_program
 import ./routes { takes_turns, with_requests }
 
@@ -20,7 +18,7 @@ test "other requests are answered during a run, while settlements or repeats wai
       }),
       () => {
         expect buy("p2", cy).status() == 201 and refund("r2", 2, 10_000).status() == 201
-        expect admin().get("/customers/{ann}/statements/2027-03").status() == 200
+        expect helpers.statement(ann, "03").status() == 200
         helpers.set_paused(ann, true)
       },
     )
