@@ -1,16 +1,11 @@
-// Runs random histories on the real server and on a plain model, and compares every answer. The
-// model is written from SPEC.md and NOTES.md, and calls none of the server's code.
+// A plain model of the service. It's written from SPEC.md, README.md and NOTES.md, and calls none
+// of the server's code, so that one slip can't be in both. model_driver.tests compares the two.
 import json { Json }
-import keys { KeyChecks }
 import time { Date, YearMonth }
-import server/scenarios { Reply }
-import ./helpers { Payout, admin, shares }
+import ./helpers { Payout }
 import ./rewards { Terms }
 
-with scenarios
-with Keys, KeyChecks = helpers.fake_keys()
-
-const plans: List<Terms> = [
+pub const plans: List<Terms> = [
   Terms {
     pool_bps: 1000,
     max_pool_cents: 5000,
@@ -34,14 +29,14 @@ const plans: List<Terms> = [
   },
 ]
 
-const names: List<Text> = ["Ann", "Bo", "Cy", "Di", "Ed"]
+pub const names: List<Text> = ["Ann", "Bo", "Cy", "Di", "Ed"]
 
 // ## What has happened
 
-data Award is Json { customer_id: Int, number: Int, level: Int, cents: Int }
-data Refund { at: Moment, cents: Int }
+pub data Award is Json { customer_id: Int, number: Int, level: Int, cents: Int }
+pub data Refund { at: Moment, cents: Int }
 
-data Sale {
+pub data Sale {
   reference: Text,
   buyer: Int,
   at: Moment,
@@ -76,9 +71,9 @@ fn Sale.loss(self, customer: Int, refund_index: Int) -> Int {
 }
 
 // A payout's id is its place in the model's list, counting from 1.
-data Payment { at: Moment, payout: Payout }
+pub data Payment { at: Moment, payout: Payout }
 
-data Run {
+pub data Run {
   reference: Text,
   minimum: Int,
   at: Moment,
@@ -86,7 +81,7 @@ data Run {
   customer_id: Int? = none,
 }
 
-pub type Model {
+pub data Model {
   now: Moment = start_of(first_month) + 9h,
   terms: Terms = plans[0],
   referrers: Map<Int, Int> = Map.of_pairs([(2, 1), (3, 2), (4, 3), (5, 4)]),
@@ -97,11 +92,11 @@ pub type Model {
   payments: List<Payment> = [],
 }
 
-const first_month = YearMonth { year: 2027, month: 3 }
+pub const first_month = YearMonth { year: 2027, month: 3 }
 
-fn month_of(moment: Moment) -> YearMonth { time.date(moment).year_month() }
+pub fn month_of(moment: Moment) -> YearMonth { time.date(moment).year_month() }
 fn start_of(month: YearMonth) -> Moment { month.first_day().start_of_day() }
-fn after(month: YearMonth) -> YearMonth { month.plus_months(1) else panic("it's near") }
+pub fn after(month: YearMonth) -> YearMonth { month.plus_months(1) else panic("it's near") }
 
 // Returns a customer, and then everyone above them.
 fn Model.line_from(self, customer: Int) -> List<Int> {
@@ -212,9 +207,9 @@ pub type Action =
   | wait_for_month(Offset)
   | set_clock_back(Days)
 
-data Receipt is Json { pool_cents: Int, refund_period_ends_at: Moment, rewards: List<Award> }
+pub data Receipt is Json { pool_cents: Int, refund_period_ends_at: Moment, rewards: List<Award> }
 
-data RunReceipt is Json {
+pub data RunReceipt is Json {
   posted_at: Moment,
   payout_count: Int,
   total_cents: Int,
@@ -229,7 +224,7 @@ pub type Answer =
   | paid(RunReceipt)
   | returned(Payout)
 
-fn Run.answer(self) -> Answer {
+pub fn Run.answer(self) -> Answer {
   total_cents = @payouts.sum(payout => payout.cents)
   :paid(RunReceipt {
     posted_at: @at,
@@ -243,9 +238,9 @@ fn Sale.answer(self) -> Answer {
   :awarded(Receipt { pool_cents: @pool, refund_period_ends_at: @safe_at, rewards: @awards })
 }
 
-fn Model.pick(self, which: u8) -> Int { Int(which) % @sales.size }
-fn Model.pick_payout_id(self, which: u8) -> Int { Int(which) % max(@payments.size, 1) + 1 }
-fn Sale.part(self, tenths: Tenths) -> Int { (@cents * tenths).ceil_div(10) }
+pub fn Model.pick(self, which: u8) -> Int { Int(which) % @sales.size }
+pub fn Model.pick_payout_id(self, which: u8) -> Int { Int(which) % max(@payments.size, 1) + 1 }
+pub fn Sale.part(self, tenths: Tenths) -> Int { (@cents * tenths).ceil_div(10) }
 
 fn Model.record(edit self, run: Run) -> Answer {
   @payments.append(run.payouts.map(payout => Payment { at: run.at, payout }))
@@ -306,77 +301,10 @@ pub fn Model.apply(edit self, reference: Str, action: Action) -> Answer {
   :done
 }
 
-fn awarded(reply: Reply) -> Answer { :awarded(json.decode<Receipt>(reply.body)) }
-
-fn paid(reply: Reply) -> Answer { :paid(json.decode<RunReceipt>(reply.body)) }
-
-// Takes an action on the server alone. The model only says which row is meant, and the time.
-pub fn Model.send(self, reference: Str, action: Action) -> Answer {
-  match action {
-    :buy(buyer, cents) => return awarded(helpers.buy(reference, buyer, cents))
-    :send_again(which) => {
-      sale = @sales[@pick(which)]
-      return awarded(helpers.buy(sale.reference, sale.buyer, sale.cents))
-    }
-    :refund(which, tenths) => {
-      reply = helpers.refund(reference, @pick(which) + 1, @sales[@pick(which)].part(tenths))
-      return if reply.status() == 409 { :refused } else { :reversed(shares(reply, "reversals")) }
-    }
-    :move(customer, referrer) => {
-      status = helpers.move_under(customer, referrer).status()
-      if status == 409 { return :refused }
-      expect status == 200
-    }
-    :set_active(customer, is_active) => helpers.set_active(customer, is_active)
-    :set_plan(index) => helpers.set_plan(plans[index])
-    :pay_out(minimum) => return paid(helpers.pay_out(reference, minimum))
-    :settle(customer) => {
-      reply = helpers.settle(reference, customer)
-      if reply.status() == 201 { return paid(reply) }
-      expect reply.status() == 409 and reply.text_at("code") == "cannot_settle"
-      return :refused
-    }
-    :send_back(which) => {
-      reply = helpers.send_back(@pick_payout_id(which))
-      return if reply.status() == 404 {
-        :refused
-      } else {
-        :returned(json.decode<Payout>(reply.body))
-      }
-    }
-    :set_paused(customer, is_paused) => helpers.set_paused(customer, is_paused)
-    :wait(_) | :wait_for_release(_, _) | :wait_for_month(_) | :set_clock_back(_) =>
-      helpers.set_clock(@now)
-  }
-
-  :done
-}
-
-pub fn Model.take_step(edit self, reference: Str, action: Action) {
-  expected = @apply(reference, action)
-  expect @send(reference, action) == expected
-}
-
-// Gives a new server the model's first plan and its chain, in which each customer invited the next.
-pub fn set_up() -> Model {
-  helpers.set_plan(plans[0])
-  _ = helpers.add_chain(names.map(name => name[..]))
-  Model {}
-}
-
-// Sends each run again, and lists its payouts.
-fn Model.check_runs(self) {
-  for at, run in @runs {
-    again: Action = if run.customer_id is some(id) { :settle(id) } else { :pay_out(run.minimum) }
-    expect @send(run.reference, again) == run.answer()
-    expect helpers.payouts_of(at + 1) == run.payouts.map(made => @payments[made.id - 1].payout)
-  }
-}
-
 // ## Statements
 // These records are read strictly, so a field that's added to a statement fails the test.
 
-table Kind               | stage: Int | owed_sign: Int {
+pub table Kind           | stage: Int | owed_sign: Int {
   awarded                | 1          | 0
   released               | 2          | 1
   paid                   | 3          | -1
@@ -385,7 +313,7 @@ table Kind               | stage: Int | owed_sign: Int {
   reversed_while_held    | 5          | 0
 }
 
-data Line {
+pub data Line {
   at: Moment,
   kind: Kind,
   cents: Int,
@@ -395,10 +323,10 @@ data Line {
   payout_number: Int? = none,
 }
 
-data Lines { items: List<Line>, next: Text? = none }
-data Balance { held_cents: Int, released_cents: Int, owed_cents: Int }
+pub data Lines { items: List<Line>, next: Text? = none }
+pub data Balance { held_cents: Int, released_cents: Int, owed_cents: Int }
 
-data Statement is Json {
+pub data Statement is Json {
   customer_id: Int,
   month: YearMonth,
   opening: Balance,
@@ -454,7 +382,7 @@ fn total(lines: [Line], kind: Kind) -> Int {
   lines.filter(line => line.kind == kind).sum(line => line.cents)
 }
 
-fn Model.statement(self, customer: Int, month: YearMonth) -> Statement {
+pub fn Model.statement(self, customer: Int, month: YearMonth) -> Statement {
   var lines = List<Line>()
   for sale in @sales {
     for award in sale.awards {
@@ -482,63 +410,20 @@ fn Model.statement(self, customer: Int, month: YearMonth) -> Statement {
   }
 }
 
-// Reads down a statement as its customer would.
-fn expect_never_overpaid(statement: Statement) {
-  var owed = statement.opening.owed_cents
-  for line in statement.lines.items {
-    owed += line.kind.owed_sign * line.cents
-    expect line.kind != :paid or owed >= 0
-  }
-
-  expect owed == statement.closing.owed_cents
-}
-
-// Compares each customer's statement, reading its lines three at a time.
-pub fn Model.check_statements(self, month: YearMonth = first_month) {
-  for customer in 1..=5 {
-    path = "/customers/{customer}/statements/{month}?limit=3"
-    var shown = json.decode_strict<Statement>(admin().get(path).body)
-    while shown.lines.next.take() is some(next) {
-      page = json.decode_strict<Statement>(admin().get("{path}&after={next}").body)
-      expect Statement { ..page, lines: shown.lines } == shown
-      shown.lines = Lines { items: shown.lines.items + page.lines.items, next: page.lines.next }
-    }
-
-    // Whatever the model says, no line is from the future, and only what's owed is below zero.
-    expect shown.lines.items.all(line => line.at <= @now)
-    expect [shown.opening, shown.closing].all(at => min(at.held_cents, at.released_cents) >= 0)
-    expect_never_overpaid(shown)
-    expect shown == @statement(customer, month)
-  }
-}
-
 // ## The balances
 
-data Account { customer_id: Int, held_cents: Int, owed_cents: Int, payouts_paused: Bool }
-data Accounts { items: List<Account>, next: Text? = none }
-data Balances is Json { customers: Accounts, held_cents: Int, owed_cents: Int, debt_cents: Int }
+pub data Account { customer_id: Int, held_cents: Int, owed_cents: Int, payouts_paused: Bool }
 
-// Reads the balances two customers at a time. Every page has the totals of them all.
-fn Model.check_balances(self) {
-  var expected = List<Account>()
+pub fn Model.accounts(self) -> List<Account> {
+  var accounts = List<Account>()
   for customer_id in 1..=5 {
     Balance { held_cents, owed_cents, .. } = @balance(customer_id, after(month_of(@now)))
     if held_cents == 0 and owed_cents == 0 { continue }
     payouts_paused = @paused.has(customer_id)
-    expected.push(Account { customer_id, held_cents, owed_cents, payouts_paused })
+    accounts.push(Account { customer_id, held_cents, owed_cents, payouts_paused })
   }
 
-  var shown = List<Account>(), next = ""
-  loop {
-    page = json.decode_strict<Balances>(admin().get("/balances?limit=2&after={next}").body)
-    expect page.held_cents == expected.sum(account => account.held_cents)
-    expect page.owed_cents == expected.sum(account => max(account.owed_cents, 0))
-    expect page.debt_cents == expected.sum(account => max(-account.owed_cents, 0))
-    shown.extend(page.customers.items)
-    next = page.customers.next else break
-  }
-
-  expect shown == expected
+  accounts
 }
 
 // ## The report
@@ -553,8 +438,6 @@ pub data Outcome {
   pending_cents: Int,
   refunded_cents: Int,
 }
-
-data Report is Json { items: List<Outcome>, next: Text? = none }
 
 pub fn Model.report(self, from: Date? = none, to: Date? = none) -> List<Outcome> {
   counted = @sales.filter(sale => {
@@ -581,208 +464,4 @@ pub fn Model.report(self, from: Date? = none, to: Date? = none) -> List<Outcome>
   outcomes.sorted_by(
     row => (-row.lasting_cents, -row.pending_cents, -row.inviter_id, -row.invitee_id)
   )
-}
-
-// Reads the server's report, two invitations at a time.
-pub fn shown_report(dates: Str = "") -> List<Outcome> {
-  var outcomes = List<Outcome>(), next = ""
-  loop {
-    reply = admin().get("/reports/invitations?{dates}&limit=2&after={next}")
-    page = json.decode_strict<Report>(reply.body)
-    outcomes.extend(page.items)
-    next = page.next else return outcomes
-  }
-}
-
-// Each day that had a sale is tried as the first day, the last day and the only day.
-fn Model.check_report_by_day(self) {
-  for day in Set.of(@sales.map(sale => time.date(sale.at))) {
-    expect shown_report("from={day}") == @report(from: day)
-    expect shown_report("to={day}") == @report(to: day)
-    expect shown_report("from={day}&to={day}") == @report(day, day)
-  }
-}
-
-// ## The tests
-
-fn compare(actions: [Action]) {
-  helpers.with_stopped_clock(() => {
-    var model = set_up()
-
-    // The first purchase gives refunds something to reverse. The last steps show the final state.
-    model.take_step("first", :buy(5, 9999))
-    for at, action in actions {
-      model.take_step("step {at}", action)
-      model.check_balances()
-      if action is :wait_for_release(_, _) | :set_clock_back(_) {
-        model.check_statements(month_of(model.now))
-        expect shown_report() == model.report()
-      }
-    }
-
-    model.take_step("last settlement", :settle(3))
-    model.take_step("last", :buy(5, 9999))
-    model.take_step("last", :pay_out(1))
-    model.check_runs()
-    for month in first_month.through(after(month_of(model.now))) { model.check_statements(month) }
-    expect shown_report() == model.report()
-    model.check_report_by_day()
-  })
-}
-
-type Actions = List<Action> where it.size <= 20
-
-test "the server agrees with a plain model" (actions: Actions) {
-  set_time_limit(5m)
-  compare(actions)
-}
-
-// Random histories are mostly short, so this one has a little of everything.
-test "the server agrees with a plain model over a busy spring" {
-  compare([
-    :buy(4, 20_000),
-    :refund(0, 3),
-    :set_active(3, false),
-    :buy(5, 7777),
-    :move(4, 1),
-    :buy(5, 333),
-    :wait_for_release(0, -1),
-    :refund(0, 1),
-    :wait_for_release(0, 0),
-    :refund(0, 1),
-    :refund(1, 10),
-    :wait_for_month(-1),
-    :set_plan(1),
-    :move(2, none),
-    :buy(3, 5000),
-    :buy(4, 5000),
-    :wait_for_month(0),
-    :send_again(0),
-    :buy(5, 5000),
-    :refund(5, 5),
-    :set_plan(2),
-    :move(5, 3),
-    :buy(5, 12_345),
-    :refund(7, 2),
-    :refund(7, 9),
-    :move(3, none),
-    :buy(5, 1),
-    :wait(35),
-  ])
-}
-
-test "the server agrees with a plain model when the clock is set back over each kind of line" {
-  compare([
-    :wait(5),
-    :buy(4, 20_000),
-    :refund(0, 1),
-    :wait(26),
-    :refund(0, 2),
-    :set_clock_back(2),
-    :refund(0, 3),
-    :set_clock_back(27),
-    :refund(1, 5),
-    :wait(35),
-  ])
-}
-
-test "the server agrees with a plain model over payouts, debts, returns and pauses" {
-  compare([
-    :wait_for_release(0, -1),
-    :pay_out(1),
-    :wait_for_release(0, 0),
-    :pay_out(299),
-    :refund(0, 3),
-    :set_plan(2),
-    :buy(4, 1000),
-    :set_paused(2, true),
-    :set_active(1, false),
-    :pay_out(1),
-    :wait_for_month(0),
-    :send_back(0),
-    :buy(5, 5000),
-    :pay_out(300),
-    :wait(1),
-    :send_back(0),
-    :refund(2, 10),
-    :set_paused(2, false),
-    :wait(35),
-  ])
-}
-
-test "the server agrees with a plain model when the clock is set back over a run" {
-  compare([
-    :wait(20),
-    :buy(4, 1000),
-    :wait(12),
-    :pay_out(250),
-    :set_clock_back(1),
-    :refund(0, 1),
-    :pay_out(1),
-    :set_clock_back(5),
-    :refund(0, 2),
-    :refund(1, 2),
-    :send_back(0),
-    :pay_out(1),
-    :wait(35),
-    :send_back(1),
-    :refund(1, 1),
-    :set_clock_back(2),
-    :pay_out(1),
-    :wait(5),
-  ])
-}
-
-test "the server agrees with a plain model over settlements" {
-  compare([
-    :settle(4),
-    :wait(5),
-    :buy(3, 1000),
-    :wait_for_release(0, 0),
-    :settle(2),
-    :settle(4),
-    :refund(1, 10),
-    :settle(2),
-    :refund(0, 3),
-    :settle(4),
-    :send_back(0),
-    :set_paused(4, true),
-    :settle(4),
-    :set_paused(4, false),
-    :set_active(4, false),
-    :wait(5),
-    :settle(4),
-    :set_plan(2),
-    :buy(3, 5000),
-    :settle(2),
-  ])
-}
-
-test "the server agrees with a plain model when the clock is set back before a settlement" {
-  compare([
-    :wait(32),
-    :settle(4),
-    :set_plan(2),
-    :buy(5, 1000),
-    :wait(5),
-    :send_back(0),
-    :buy(2, 1000),
-    :set_clock_back(2),
-    :settle(1),  // The last purchase comes after this settlement, and the return after the next.
-    :settle(4),
-    :buy(5, 1000),
-    :wait(2),
-    :settle(3),
-    :set_clock_back(1),
-    :settle(1),  // These two would be dated with the last, so they'd leave those cents behind.
-    :settle(4),
-    :settle(2),
-    :wait(1),
-    :settle(4),
-    :set_plan(0),
-    :wait(2),
-    :buy(2, 1000),
-    :set_clock_back(1),
-    :settle(1),
-  ])
 }

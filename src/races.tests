@@ -7,6 +7,7 @@ import server/scenarios
 import server/test_db
 import ./helpers
 import ./model { Action, Answer, Model }
+import ./model_driver { check_statements, send, shown_report, take_step }
 
 with scenarios
 with Keys, KeyChecks = helpers.fake_keys()
@@ -30,22 +31,22 @@ fn explain(start: Model, actions: [Action], order: [Int], answers: [Answer]) -> 
 
 // Ed's first purchase leaves Di 200 cents under her cap, so it cuts her next reward.
 fn set_up() -> Model {
-  var start = model.set_up()
-  start.take_step("first", purchase)
+  var start = model_driver.set_up()
+  take_step(edit start, "first", purchase)
   start
 }
 
 fn expect_one_order(start: Model, actions: [Action], answers: [Answer]) {
-  report = model.shown_report()
+  report = shown_report()
   fitting = orders(actions.size)
     .filter_map(order => explain(start, actions, order, answers))
     .filter(after => after.report() == report)
   expect not fitting.is_empty()
 
   var after = copy fitting[0]
-  after.take_step("last", purchase)
-  after.take_step("last", :pay_out(1))
-  after.check_statements()
+  take_step(edit after, "last", purchase)
+  take_step(edit after, "last", :pay_out(1))
+  check_statements(after)
 }
 
 const purchase: Action = :buy(5, 10_000)
@@ -53,12 +54,12 @@ const purchase: Action = :buy(5, 10_000)
 fn race(actions: [Action], earlier: [Action] = []) {
   helpers.with_stopped_clock(() => {
     var start = set_up()
-    for at, action in earlier { start.take_step("earlier {at}", action) }
+    for at, action in earlier { take_step(edit start, "earlier {at}", action) }
 
     // The waits start each call at a different point in the others.
     answers = simulate(only: [], () => tasks.map_index(actions.size, at => {
       scenarios.wait(1ms * Sim.below(30))
-      start.send("race {at}", actions[at])
+      send(start, "race {at}", actions[at])
     }))
 
     expect_one_order(start, actions, answers)
@@ -106,9 +107,9 @@ test "a settlement races a pause and a return" {
 fn interrupt(start: Model, others: [Action]) -> List<Answer> {
   (bought, answers) = helpers.overlap(
     "select id from customer where id = 5 for update",
-    () => start.send("race 0", purchase),
+    () => send(start, "race 0", purchase),
     () => {
-      answers = List.filled_by(others.size, at => start.send("race {at + 1}", others[at]))
+      answers = List.filled_by(others.size, at => send(start, "race {at + 1}", others[at]))
       expect test_db.rows("select id from purchase where reference = 'race 0'").is_empty()
       answers
     },
