@@ -13,6 +13,7 @@ from concurrent.futures import ThreadPoolExecutor
 
 sys.dont_write_bytecode = True
 sys.path.append(str(pathlib.Path(__file__).parent.parent / "test"))
+from support.past import load_past
 from support.service import running, sql
 
 EARNERS = 50_000
@@ -54,27 +55,23 @@ def settle_during(runner, run, customers):
 
 
 with running(0) as first, running(1) as second:
-    first.call("POST", "/plans", {
-        "pool_bps": 1000, "max_pool_cents": 5000, "level_bps": [5000, 3000, 2000],
-        "monthly_cap_cents": 10_000, "refund_days": 0,
-    })
+    first.set_plan()
+    sql(f"""insert into customer (name, referrer_id)
+            select 'Customer ' || n, case when n = {BUYER} then {EARNERS} end
+            from generate_series(1, {BUYER}) n""")
 
-    # Each earner has 20 released rewards. Checking a million of them would take minutes.
-    sql(f"""
-        insert into customer (name, referrer_id)
-        select 'Customer ' || n, case when n = {BUYER} then {EARNERS} end from generate_series(1, {BUYER}) n;
-        alter table purchase disable trigger user;
-        alter table reward disable trigger user;
-        insert into purchase (reference, buyer_id, amount_cents, plan_id, pool_cents,
-            posted_at, refund_period_ends_at)
-        select 'old' || n, {BUYER}, 50000, 1, 5000, '2020-01-01Z', '2020-01-01Z'
-        from generate_series(1, 2 * {EARNERS}) n;
-        insert into reward (purchase_id, customer_id, number, level, cents, awarded_at, releases_at)
-        select n / 10 + 1, n % {EARNERS} + 1, n / {EARNERS} + 1, n % 10 + 1,
-            case when n % {EARNERS} < {SMALL} then 10 else 500 end, '2020-01-01Z', '2020-01-01Z'
-        from generate_series(0, 20 * {EARNERS} - 1) n;
-        alter table purchase enable trigger user;
-        alter table reward enable trigger user""")
+    # The rewards go round the earners until each has 20. Checking a million would take minutes.
+    place = "((id - 1) * 10 + level - 1)"
+    load_past(
+        2 * EARNERS,
+        purchase={"buyer_id": BUYER, "amount_cents": 50_000, "pool_cents": 5000},
+        reward={
+            "customer_id": f"{place} % {EARNERS} + 1", "number": f"{place} / {EARNERS} + 1",
+            "cents": f"case when {place} % {EARNERS} < {SMALL} then 10 else 500 end",
+        },
+        levels=10,
+        is_checked=False,
+    )
 
     def large_run(reference):
         """Has everyone owed again what the last run paid."""

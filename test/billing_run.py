@@ -22,10 +22,7 @@ def together(work, items):
 
 with running(0) as first, running(1) as second:
     servers = [first, second]
-    first.call("POST", "/plans", {
-        "pool_bps": 1000, "max_pool_cents": 5000, "level_bps": [5000, 3000, 2000],
-        "monthly_cap_cents": CAP, "refund_days": 30,
-    })
+    first.set_plan(monthly_cap_cents=CAP, refund_days=30)
     ann = first.enroll("Ann")
     middles = [first.enroll(f"Middle {n}", ann) for n in range(10)]
 
@@ -68,8 +65,8 @@ with running(0) as first, running(1) as second:
         assert sorted(statuses[start:start + 4]) == [200, 200, 200, 409], statuses[start:start + 4]
 
     # Purchases now meet every kind of change that their rewards depend on, close to a low cap.
-    plan = {"max_pool_cents": 5000, "level_bps": [5000, 3000], "monthly_cap_cents": 3000, "refund_days": 30}
-    first.call("POST", "/plans", {**plan, "pool_bps": 1000})
+    terms = {"level_bps": [5000, 3000], "monthly_cap_cents": 3000, "refund_days": 30}
+    first.set_plan(**terms)
     earners = [first.enroll("Bo")]
     earners += [first.enroll(name, earners[0]) for name in ["Cy", "Di"]]
     buyer = first.enroll("Ed", earners[1])
@@ -83,7 +80,7 @@ with running(0) as first, running(1) as second:
         elif n % 4 == 1:
             other.call("PUT", f"/customers/{earners[1]}/active", {"is_active": turn == 0})
         elif n % 4 == 2:
-            other.call("POST", "/plans", {**plan, "pool_bps": [500, 1000][turn]})
+            other.set_plan(**terms, pool_bps=[500, 1000][turn])
         if n % 10 != 0:
             body = {"reference": f"churn{n}", "amount_cents": 10_000}
             other.call("POST", f"/purchases/{receipt['id']}/refunds", body)

@@ -1,35 +1,26 @@
 #!/usr/bin/env python3
 """The largest amounts, the most levels, a very deep chain and a busy month, on the built server."""
 import sys
-import time
 
 sys.dont_write_bytecode = True
-from support.service import loading_the_past, running, sql
+from support.past import load_past
+from support.service import running, sql
 
 DEPTH = 100_000
 PURCHASES = 50_000
 MAX_CENTS = 100_000_000_000
-
-
-def timed(status, method, path, body=None):
-    started = time.monotonic()
-    got, reply = server.send(method, path, body)
-    print(f"{method} {path[:60]}: {time.monotonic() - started:.2f} s")
-    assert got == status, (got, reply)
-    return reply
-
+LARGEST_TERMS = {"pool_bps": 10_000, "max_pool_cents": MAX_CENTS, "monthly_cap_cents": MAX_CENTS}
 
 with running() as server:
+    timed = server.timed
+
     # Each customer invited the next.
     sql(f"""insert into customer (name, referrer_id)
             select 'Customer ' || n, nullif(n - 1, 0) from generate_series(1, {DEPTH}) n""")
 
     # No more shares than these can shrink at each step and still fit in the pool.
     shares = list(range(140, -1, -1))
-    timed(201, "POST", "/plans", {
-        "pool_bps": 10_000, "max_pool_cents": MAX_CENTS, "level_bps": shares,
-        "monthly_cap_cents": MAX_CENTS, "refund_days": 3650,
-    })
+    server.set_plan(**LARGEST_TERMS, level_bps=shares, refund_days=3650)
 
     name = "\U0001F600" * 200
     purchase = timed(201, "POST", "/purchases",
@@ -47,22 +38,17 @@ with running() as server:
     assert [a["cents"] + b["cents"] for a, b in zip(first["reversals"], rest["reversals"])] == awarded
 
     # Customer 1 earned a cent from each of many purchases, and one in ten was refunded.
-    with loading_the_past():
-        sql(f"""
-            insert into purchase (reference, buyer_id, amount_cents, refunded_cents, plan_id, pool_cents,
-                posted_at, refund_period_ends_at, original_inviter_id, original_invitee_id)
-            select 'old' || n, n + 1, 100, (n % 10 = 0)::int * 100, 1, 10,
-                '2020-01-01Z'::timestamptz + n * interval '1s',
-                '2020-01-10Z'::timestamptz + n * interval '1s', 1, n + 1
-            from generate_series(1, {PURCHASES}) n;
-            insert into reward (purchase_id, customer_id, level, cents, reversed_cents, awarded_at, releases_at)
-            select id, 1, 1, 1, refunded_cents / 100, posted_at, refund_period_ends_at
-            from purchase where reference like 'old%';
-            insert into refund (reference, purchase_id, amount_cents, posted_at)
-            select reference, id, 100, posted_at from purchase where refunded_cents = 100;
-            insert into reversal (refund_id, reward_id, cents)
-            select refund.id, reward.id, 1 from refund join reward using (purchase_id)
-            where refund.reference like 'old%'""")
+    load_past(
+        PURCHASES,
+        purchase={
+            "buyer_id": "n + 1", "amount_cents": 100, "pool_cents": 10,
+            "refunded_cents": "(n % 10 = 0)::int * 100",
+            "posted_at": "timestamptz '2020-01-01Z' + n * interval '1s'",
+            "refund_period_ends_at": "timestamptz '2020-01-10Z' + n * interval '1s'",
+            "original_inviter_id": 1, "original_invitee_id": "n + 1",
+        },
+        reward={"customer_id": 1, "cents": 1, "reversed_cents": "refunded_cents / 100"},
+    )
 
     statement = timed(200, "GET", "/customers/1/statements/2020-01")
     kept = PURCHASES * 9 // 10
@@ -78,10 +64,7 @@ with running() as server:
     assert [reward["customer_id"] for reward in far["rewards"]] == list(range(200, 60, -1))
 
     # A payout adds up many rewards, so it may be more than any purchase could be.
-    timed(201, "POST", "/plans", {
-        "pool_bps": 10_000, "max_pool_cents": MAX_CENTS, "level_bps": [10_000],
-        "monthly_cap_cents": MAX_CENTS, "refund_days": 0,
-    })
+    server.set_plan(**LARGEST_TERMS, level_bps=[10_000])
     most = timed(201, "POST", "/purchases", {"reference": "most", "buyer_id": 2, "amount_cents": MAX_CENTS})
     owed = kept + most["rewards"][0]["cents"]
     assert timed(200, "GET", "/balances")["owed_cents"] == owed > MAX_CENTS

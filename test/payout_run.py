@@ -8,7 +8,8 @@ import time
 from concurrent.futures import ThreadPoolExecutor
 
 sys.dont_write_bytecode = True
-from support.service import loading_the_past, running, sql
+from support.past import load_past
+from support.service import running, sql
 
 EARNERS = 50_000
 TRADERS = 12
@@ -35,13 +36,6 @@ def meanwhile(*jobs):
         for job in repeating:
             job.result()
     print(f"meanwhile: {len(times)} rounds, of which the slowest took {max(times):.2f} s")
-
-
-def timed(method, path, body=None):
-    started = time.monotonic()
-    reply = first.call(method, path, body)
-    print(f"{method} {path}: {time.monotonic() - started:.2f} s")
-    return reply
 
 
 def items(path, field=None):
@@ -102,32 +96,26 @@ def check_statements(customer, months):
 
 with running(0) as first, running(1) as second:
     servers = [first, second]
-    plan = first.call("POST", "/plans", {
-        "pool_bps": 1000, "max_pool_cents": 10_000, "level_bps": [10_000],
-        "monthly_cap_cents": 100_000_000, "refund_days": 0,
-    })
+    plan = first.set_plan(max_pool_cents=10_000, level_bps=[10_000], monthly_cap_cents=100_000_000)
 
     # Each earner invited one buyer, whose purchase long ago awarded them 10,000 cents.
     sql(f"""insert into customer (name, referrer_id)
             select 'Customer ' || n, case when n > {EARNERS} then n - {EARNERS} end
             from generate_series(1, 2 * {EARNERS}) n""")
-    with loading_the_past():
-        sql(f"""
-            insert into purchase (reference, buyer_id, amount_cents, plan_id, pool_cents,
-                posted_at, refund_period_ends_at)
-            select 'old' || n, n + {EARNERS}, 100000, 1, 10000, '2020-01-01Z', '2020-01-01Z'
-            from generate_series(1, {EARNERS}) n;
-            insert into reward (purchase_id, customer_id, level, cents, awarded_at, releases_at)
-            select id, buyer_id - {EARNERS}, 1, 10000, posted_at, posted_at from purchase""")
-    assert timed("GET", "/balances")["owed_cents"] == EARNERS * 10_000
+    load_past(
+        EARNERS,
+        purchase={"buyer_id": f"n + {EARNERS}", "amount_cents": 100_000, "pool_cents": 10_000},
+        reward={"customer_id": f"buyer_id - {EARNERS}", "cents": 10_000},
+    )
+    assert first.timed(200, "GET", "/balances")["owed_cents"] == EARNERS * 10_000
 
-    settled = timed("POST", f"/customers/{EARNERS}/settle", {"reference": "one"})
+    settled = first.timed(201, "POST", f"/customers/{EARNERS}/settle", {"reference": "one"})
     assert (settled["payout_count"], settled["total_cents"]) == (1, 10_000)
     first.call("POST", "/payouts/1/return")
 
     with meanwhile(*[trade] * 16, edit_a_payee, read_balances):
         time.sleep(0.5)
-        run = timed("POST", "/payout-runs", {"reference": "large", "minimum_cents": 1})
+        run = first.timed(201, "POST", "/payout-runs", {"reference": "large", "minimum_cents": 1})
     payouts = list(items(f"/payout-runs/{run['id']}/payouts"))
     assert [payout["customer_id"] for payout in payouts] == list(range(1, EARNERS + 1))
     assert all(payout["cents"] == 10_000 for payout in payouts[TRADERS:])
@@ -139,8 +127,8 @@ with running(0) as first, running(1) as second:
     # A last purchase clears any debt, so one more run settles everything.
     for old in range(1, TRADERS + 1):
         first.call("POST", "/purchases", {"reference": f"last{old}", "buyer_id": EARNERS + old, "amount_cents": 100_000})
-    last = timed("POST", "/payout-runs", {"reference": "last", "minimum_cents": 1})
-    balances = timed("GET", "/balances")
+    last = first.timed(201, "POST", "/payout-runs", {"reference": "last", "minimum_cents": 1})
+    balances = first.timed(200, "GET", "/balances")
     assert not balances["customers"]["items"] and balances["owed_cents"] == balances["debt_cents"] == 0
     for customer in range(1, TRADERS + 1):
         check_statements(customer, sorted({plan["set_at"][:7], last["posted_at"][:7]}))

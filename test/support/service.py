@@ -9,6 +9,12 @@ import time
 
 ADMIN_TOKEN = secrets.token_hex(16)
 
+# A purchase of $100 has a pool of $10, and rewards of $5, $3 and $2 that are released at once.
+USUAL_PLAN = {
+    "pool_bps": 1000, "max_pool_cents": 5000, "level_bps": [5000, 3000, 2000],
+    "monthly_cap_cents": 10_000, "refund_days": 0,
+}
+
 
 class Server:
     def __init__(self, port):
@@ -27,6 +33,20 @@ class Server:
         status, reply = self.send(method, path, body, token)
         assert 200 <= status < 300, (method, path, status, reply)
         return reply
+
+    def timed(self, status, method, path, body=None):
+        """Returns the JSON of a reply that has to have `status`, and prints how long it took."""
+        started = time.monotonic()
+        got, reply = self.send(method, path, body)
+        print(f"{method} {path[:60]}: {time.monotonic() - started:.2f} s")
+        assert got == status, (method, path, got, reply)
+        return reply
+
+    def set_plan(self, **changes):
+        """Sets the usual plan, with any of its terms changed."""
+        status, plan = self.send("POST", "/plans", {**USUAL_PLAN, **changes})
+        assert status == 201, (status, plan)
+        return plan
 
     def enroll(self, name, referrer_id=None):
         return self.call("POST", "/customers", {"name": name, "referrer_id": referrer_id})["id"]
@@ -59,13 +79,3 @@ def sql(statement):
     """Returns the rows that psql prints."""
     command = ["psql", os.environ["DATABASE_URL"], "-qXAt", "-v", "ON_ERROR_STOP=1", "-c", statement]
     return subprocess.check_output(command, text=True).strip()
-
-
-@contextlib.contextmanager
-def loading_the_past():
-    """Switches off the checks that a new purchase and its rewards get, which refuse an old date."""
-    for table in ["purchase", "reward"]:
-        sql(f"alter table {table} disable trigger check_new_{table}")
-    yield
-    for table in ["purchase", "reward"]:
-        sql(f"alter table {table} enable trigger check_new_{table}")
