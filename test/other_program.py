@@ -1,5 +1,6 @@
 #!/usr/bin/env python3
 """psql reads what a customer is owed, and pays it after the server has settled or refunded it."""
+import functools
 import os
 import subprocess
 import sys
@@ -25,35 +26,33 @@ def pay_after(meanwhile, level, customer, number):
             commit;""", timeout=60)[1]
 
 
-def add_earner():
+def add_earner(server):
     """Returns a new customer who is owed 500, and the purchase that earned it."""
     earner = server.enroll("Bo")
     body = {"reference": f"p{earner}", "buyer_id": server.enroll("Cy", earner), "amount_cents": 10_000}
     return earner, server.call("POST", "/purchases", body)["id"]
 
 
-def settle():
-    assert server.call("POST", f"/customers/{bo}/settle", {"reference": f"last {bo}"})["total_cents"] == 500
+def settle(server, earner, _purchase):
+    run = server.call("POST", f"/customers/{earner}/settle", {"reference": f"last {earner}"})
+    assert run["total_cents"] == 500
 
 
-def refund_and_run():
-    server.call("POST", f"/purchases/{purchase}/refunds", {"reference": f"r{bo}", "amount_cents": 10_000})
-    assert server.call("POST", "/payout-runs", {"reference": f"run {bo}", "minimum_cents": 1})["payout_count"] == 0
+def refund_and_run(server, earner, purchase):
+    server.call("POST", f"/purchases/{purchase}/refunds", {"reference": f"r{earner}", "amount_cents": 10_000})
+    run = server.call("POST", "/payout-runs", {"reference": f"run {earner}", "minimum_cents": 1})
+    assert run["payout_count"] == 0
 
 
 with running() as server:
-    server.call("POST", "/plans", {
-        "pool_bps": 1000, "max_pool_cents": 5000, "level_bps": [5000, 3000, 2000],
-        "monthly_cap_cents": 10_000, "refund_days": 0,
-    })
-
+    server.set_plan()
     for level in ["read committed", "repeatable read", "serializable"]:
-        for meanwhile, number in [(settle, 2), (refund_and_run, 1)]:
-            bo, purchase = add_earner()
-            errors = pay_after(meanwhile, level, bo, number)
-            assert "would break the rule" in errors, (level, meanwhile.__name__, errors)
+        for overtake, number in [(settle, 2), (refund_and_run, 1)]:
+            earner, purchase = add_earner(server)
+            errors = pay_after(functools.partial(overtake, server, earner, purchase), level, earner, number)
+            assert "would break the rule" in errors, (level, overtake.__name__, errors)
             assert not server.call("GET", "/balances")["customers"]["items"]
 
-    bo, purchase = add_earner()
-    assert pay_after(lambda: None, "read committed", bo, 1) == ""
+    earner, _ = add_earner(server)
+    assert pay_after(lambda: None, "read committed", earner, 1) == ""
     assert not server.call("GET", "/balances")["customers"]["items"]
